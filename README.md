@@ -1,0 +1,3 @@
+# The Tilting Letter Floor
+
+A word game for two to four players, served over TCP to any line-by-line client.

@@ -1,0 +1,50 @@
+// The state that all connections share: who is here, and what they have yet to be sent.
+import shared_state { SharedState, Table, Tx, Visitor }
+import tasks
+
+const max_outbox_size = 64 << 10  // A guest who falls further behind than this is disconnected.
+const output_added = tasks.Notify.new()
+
+// Other players see names, so one mustn't be able to pass for a message or move their cursor.
+pub type Name = Text where 1 <= it.size <= 16 and it.bytes.all(b => b is 'a'..='z' | '0'..='9')
+
+// What a guest has yet to be sent. If `is_last` is set, their connection ends after that.
+pub data Outbox { text: Text = "", is_last: Bool = false }
+
+type Guest { outbox: Outbox = Outbox {} }
+
+pub shared port Shared = SharedState<Hall>
+pub type Hall { guests: Table<Text, Guest> = Table() }
+
+fn Hall.visit_tables(edit self, edit visitor: Visitor) { @guests.visit(edit visitor) }
+
+pub fn new() -> SharedState<Hall> { shared_state.new(Hall {}, Hall.visit_tables) }
+
+// Wakes a guest's connection when their outbox has something in it.
+pub fn output_for(name: Str) -> tasks.Notify { output_added.derive_from_text(name) }
+
+// Adds one or more lines to a guest's outbox. The last line's newline is added here.
+pub fn Hall.tell(edit self, edit tx: Tx, name: Str, lines: Str) {
+  edit outbox = @guests.at_to_edit(name).outbox
+  if outbox.is_last { return }
+  outbox.is_last = outbox.text.size + lines.size > max_outbox_size
+  outbox.text.add(if outbox.is_last { "You fell too far behind. Goodbye." } else { lines })
+  outbox.text.push('\n')
+  tx.wake_all(output_for(name))
+}
+
+pub fn Hall.has_output(self, name: Str) -> Bool { not @guests.at(name).outbox.text.is_empty() }
+
+pub fn Hall.take_outbox(edit self, name: Str) -> Outbox {
+  replace(edit @guests.at_to_edit(name).outbox, Outbox {})
+}
+
+// Returns false if the name is taken.
+pub fn Hall.arrive(edit self, edit tx: Tx, name: Name) -> Bool {
+  if @guests.has(name) { return false }
+  @guests.put(name, Guest {})
+  @tell(edit tx, name, "Hello, {name}.")
+  true
+}
+
+pub fn Hall.depart(edit self, name: Str) { @guests.remove(name) }

@@ -1,0 +1,74 @@
+// These tests run the real main on a simulated network and clock.
+import tasks
+import server/scenarios { checkpoint, close, send_sigterm, wait, write_bytes }
+
+const welcome = "Welcome to the Tilting Letter Floor. What's your name?\n"
+
+fn with_server(scenario: fn()) {
+  scenarios.run(main, settings: ["--listen", "127.0.0.1:8090"], scenario)
+}
+
+// Sends text on the named connection, which stays open, and returns what arrives within a second.
+fn send(connection: Str, text: Str) -> Text {
+  write_bytes(connection, text, 1s).bytes().utf8_lossy()
+}
+
+fn receive(connection: Str) -> Text { send(connection, "") }
+
+fn arrive(name: Str) { expect send(name, "{name}\n").contains("Hello, {name}.") }
+
+test "a guest is asked for a name until they give a good one that's free" with scenarios {
+  with_server(() => {
+    expect receive("a") == welcome
+    expect send("a", " Ann\r\n").starts_with("Hello, ann.")
+    expect send("b", "ANN\n") == "{welcome}That name is taken. What's your name?\n"
+    for bad in ["", "b b", "bób", "b\rb", "abcdefghijklmnopq"] {
+      expect send("b", "{bad}\n") == "A name is 1 to 16 letters or digits. What's your name?\n"
+    }
+
+    expect send("b", "abcdefghijklmnop\n").starts_with("Hello, abcdefghijklmnop.")
+  })
+}
+
+test "a name is free again once its guest quits or hangs up" with scenarios {
+  with_server(() => {
+    arrive("ann")
+    reply = write_bytes("ann", "quit\n", 1s)
+    expect reply.bytes() == "Goodbye.\n"
+    expect reply.is_closed()
+
+    expect send("second", "ann\n").contains("Hello, ann.")
+    close("second")
+    wait(1s)
+    expect send("third", "ann\n").contains("Hello, ann.")
+  })
+}
+
+test "only one of the guests who ask for a name at once gets it" with scenarios {
+  with_server(() => {
+    replies = simulate(only: [], () => tasks.map_index(3, i => send("client-{i}", "ann\n")))
+    expect replies.count(reply => reply.contains("Hello, ann.")) == 1
+    expect replies.count(reply => reply.contains("That name is taken.")) == 2
+  })
+}
+
+test "a silent guest keeps their place, but only once they have a name" with scenarios {
+  with_server(() => {
+    arrive("ann")
+    expect receive("nameless") == welcome
+    wait(1h)
+    expect receive("nameless") == "You didn't give a name in time. Goodbye.\n"
+    expect send("ann", "quit\n") == "Goodbye.\n"
+  })
+}
+
+test "a shutdown says goodbye, and doesn't wait for an idle guest" with scenarios {
+  with_server(() => {
+    arrive("ann")
+    since = checkpoint()
+    send_sigterm()
+    expect since.exit_codes() == [0]
+    expect checkpoint().at - since.at < 1000
+    expect receive("ann") == "The temple is closing. Goodbye.\n"
+  })
+}
