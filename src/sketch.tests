@@ -1,0 +1,25 @@
+// Floors as text, for tests: `.` is empty, `#` a pillar, `A` a loose tile and `a` a wedged one.
+import ./floor { Floor, Square, side }
+import ./lane { Cell }
+
+pub fn cells(row: Str) -> List<Cell> {
+  row.bytes.map(mark => match mark {
+    '.' => Cell.empty
+    '#' => Cell.pillar
+    'a'..='z' => Cell.wedged(mark - 'a' + 'A')
+    else => Cell.loose(mark)
+  })
+}
+
+// Rows are separated by spaces. Whatever is left out, to the right or below, is empty.
+pub fn sketch(rows: Str) -> Floor {
+  var drawn = Floor {}
+  for row, marks in rows.words().list() {
+    for column, cell in cells(marks) { drawn.put(Square { row, column }, cell) }
+  }
+
+  drawn
+}
+
+// Reads a square's name, such as c3.
+pub fn square(name: Str) -> Square { Square { row: name[1] - '1', column: name[0] - 'a' } }
