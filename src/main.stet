@@ -1,17 +1,35 @@
 // Serves The Tilting Letter Floor to players with a line-by-line client.
 import cli
+import io
 import net
 import tasks
+import server/config
 import server/listener
 import ./hall { Shared }
 import ./talk
+import ./word { WordList, min_list_size }
 
 data Options is cli.Cli {
   listen: net.Address,  // where players connect
+  words: cli.File,      // the word list, with one word on each line
+}
+
+fn load_words(file: cli.File) -> WordList {
+  words = WordList.parse(io.read(file.path()))
+  Log.line("read {words.size()} words, and skipped {words.skipped_lines} lines")
+  if words.size() < min_list_size {
+    fail config.exit_error(
+      2,
+      "the list needs {min_list_size} different words of 3 to 7 letters, A to Z",
+    )
+  }
+
+  words
 }
 
 fn main() {
-  Options { listen: address } = cli.read<Options>("tilting-floor")
+  Options { listen: address, words: file } = cli.read<Options>("tilting-floor")
+  _ = load_words(file)
   with Shared = hall.new() {
     has_listened = listener.serve(
       address.host,

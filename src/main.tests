@@ -1,11 +1,14 @@
 // These tests run the real main on a simulated network and clock.
 import tasks
-import server/scenarios { checkpoint, close, send_sigterm, wait, write_bytes }
+import server/scenarios { checkpoint, close, run_command, send_sigterm, wait, write_bytes }
 
 const welcome = "Welcome to the Tilting Letter Floor. What's your name?\n"
 
+const twelve_words = "ant\nart\near\neat\nnet\nrat\nsea\nten\neast\nnest\nrest\nstar\n"
+const arguments: List<Str> = ["--listen", "127.0.0.1:8090", "--words", "words.txt"]
+
 fn with_server(scenario: fn()) {
-  scenarios.run(main, settings: ["--listen", "127.0.0.1:8090"], scenario)
+  scenarios.run(main, settings: arguments, files: [("words.txt", twelve_words)], scenario)
 }
 
 // Sends text on the named connection, which stays open, and returns what arrives within a second.
@@ -70,5 +73,14 @@ test "a shutdown says goodbye, and doesn't wait for an idle guest" with scenario
     expect since.exit_codes() == [0]
     expect checkpoint().at - since.at < 1000
     expect receive("ann") == "The temple is closing. Goodbye.\n"
+  })
+}
+
+test "the server won't start without enough words" with scenarios {
+  files: List<(Str, [u8])> = [("few.txt", twelve_words.replace("star", "ant"))]
+  scenarios.run(main, autostart: false, files: files, () => {
+    few = run_command("--listen 127.0.0.1:8090 --words few.txt")
+    expect few.exit_code == 2 and few.stderr.contains("needs 12 different words")
+    expect run_command("--listen 127.0.0.1:8090 --words missing.txt").exit_code == 1
   })
 }
