@@ -1,5 +1,5 @@
 // The temple floor, and what a tilt does to it.
-import ./lane { Cell, has_slid }
+import ./lane { Cell, Letter, has_slid }
 
 pub const side = 7
 
@@ -53,4 +53,9 @@ pub fn Floor.tilted(self, direction: Direction) -> Floor {
   }
 
   after
+}
+
+// The letters of all the tiles, loose or wedged.
+pub fn Floor.letters(self) -> List<Letter> {
+  @rows.flat_map(cells => cells.filter_map(cell => cell.letter()))
 }

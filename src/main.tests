@@ -4,11 +4,13 @@ import server/scenarios { checkpoint, close, run_command, send_sigterm, wait, wr
 
 const welcome = "Welcome to the Tilting Letter Floor. What's your name?\n"
 
-const twelve_words = "ant\nart\near\neat\nnet\nrat\nsea\nten\neast\nnest\nrest\nstar\n"
+const shortest_list =
+  "ant art ear eat net rat sea ten east nest rest star earns stare tears treat".replace(" ", "\n")
+
 const arguments: List<Str> = ["--listen", "127.0.0.1:8090", "--words", "words.txt"]
 
 fn with_server(scenario: fn()) {
-  scenarios.run(main, settings: arguments, files: [("words.txt", twelve_words)], scenario)
+  scenarios.run(main, settings: arguments, files: [("words.txt", shortest_list)], scenario)
 }
 
 // Sends text on the named connection, which stays open, and returns what arrives within a second.
@@ -77,10 +79,10 @@ test "a shutdown says goodbye, and doesn't wait for an idle guest" with scenario
 }
 
 test "the server won't start without enough words" with scenarios {
-  files: List<(Str, [u8])> = [("few.txt", twelve_words.replace("star", "ant"))]
+  files: List<(Str, [u8])> = [("few.txt", shortest_list.replace("treat", "ant"))]
   scenarios.run(main, autostart: false, files: files, () => {
     few = run_command("--listen 127.0.0.1:8090 --words few.txt")
-    expect few.exit_code == 2 and few.stderr.contains("needs 12 different words")
+    expect few.exit_code == 2 and few.stderr.contains("needs 16 different words")
     expect run_command("--listen 127.0.0.1:8090 --words missing.txt").exit_code == 1
   })
 }

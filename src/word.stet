@@ -3,7 +3,7 @@ import random
 import ./floor { side }
 
 pub const min_word_size = 3
-pub const min_list_size = 12  // enough to fill four hands
+pub const min_list_size = 16  // enough to fill four hands
 
 pub type Word = Text
   where min_word_size <= it.size <= side and it.bytes.all(byte => byte is 'A'..='Z')

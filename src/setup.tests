@@ -1,0 +1,23 @@
+import ./reading
+
+const word_file: [u8] = embed "../words.txt"
+const words = WordList.parse(word_file)
+
+test "a new floor has pillars and tiles, but no word" (seed: u32) {
+  var rng = random.new(seed)
+  Setup { floor, bag, deck } = Setup.random(words, edit rng)
+  expect floor.rows.sum(cells => cells.count(cell => cell is :pillar)) == 5
+  expect floor.letters().size == 10
+  expect bag.size == 65
+  expect Set.of(deck).size == 180
+  expect not deck.any(word => reading.reads(floor, word))
+}
+
+test "the tiles of a short list can spell all of it, whatever its words' size" {
+  size = each(3, 7)
+  list = List.filled_by(min_list_size, i => "{Char(u8('A' + i))}".repeat(size))
+  var rng = random.new(1)
+  setup = Setup.random(WordList.parse(list.join("\n")), edit rng)
+  tiles = setup.bag + setup.floor.letters()
+  for word in list { expect tiles.count(letter => letter == word[0]) >= size }
+}
