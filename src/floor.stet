@@ -59,3 +59,7 @@ pub fn Floor.tilted(self, direction: Direction) -> Floor {
 pub fn Floor.letters(self) -> List<Letter> {
   @rows.flat_map(cells => cells.filter_map(cell => cell.letter()))
 }
+
+pub spec fn Floor.tile_count(self, letter: u8) -> Int {
+  @rows.sum(cells => cells.count(cell => cell is :loose(held) | :wedged(held) and held == letter))
+}

@@ -1,6 +1,6 @@
 // Floors as text, for tests: `.` is empty, `#` a pillar, `A` a loose tile and `a` a wedged one.
 import ./floor { Floor, Square, side }
-import ./lane { Cell }
+import ./lane { Cell, Letter }
 
 pub fn cells(row: Str) -> List<Cell> {
   row.bytes.map(mark => match mark {
@@ -23,3 +23,5 @@ pub fn sketch(rows: Str) -> Floor {
 
 // Reads a square's name, such as c3.
 pub fn square(name: Str) -> Square { Square { row: name[1] - '1', column: name[0] - 'a' } }
+
+pub fn letters(text: Str) -> List<Letter> { text.bytes.map(byte => Letter(byte)) }

@@ -1,0 +1,36 @@
+// Which words may be targets, given the tiles that are still in the match.
+import ./floor { Floor }
+import ./lane { Letter }
+import ./reading { is_on }
+import ./word { Word }
+
+// Between them, the bag and the floor have each letter as often as the word does.
+pub spec fn is_supplied(word: Str, bag: [Letter], floor: Floor) -> Bool {
+  every letter in word.bytes {
+    word.bytes.count(each => each == letter)
+      <= bag.count(each => each == letter) + floor.tile_count(letter)
+  }
+}
+
+pub fn can_spell(word: Word, bag: [Letter], floor: Floor) -> Bool {
+  claim result == is_supplied(word, bag, floor)
+
+  word.bytes.all(letter => {
+    needed = word.bytes.count(each => each == letter)
+    in_bag = bag.count(each => each == letter)
+    needed <= in_bag + floor.rows.sum(cells => cells.count(cell => cell.letter() == letter))
+  })
+}
+
+// Takes the first of the deck's words that's nearest to `size` letters, among those that the tiles
+// can spell. A word that's already on the floor is passed over, since it would be a gift.
+pub fn draw(edit deck: List<Word>, size: Int, bag: [Letter], floor: Floor) -> Word? {
+  claim if result is some(word) { is_supplied(word, bag, floor) and not is_on(floor, word) }
+  claim (result is none)
+    == every word in old deck { not is_supplied(word, bag, floor) or is_on(floor, word) }
+
+  dealable = deck.filter(word => can_spell(word, bag, floor) and not reading.reads(floor, word))
+  drawn = try dealable.min_by(word => (word.size - size).abs())
+  deck.retain(word => word != drawn)
+  drawn
+}
