@@ -1,7 +1,9 @@
 // One match: its players, their secret targets, and what each of them may see.
 import ./dealing { is_supplied }
-import ./floor { Floor }
-import ./lane { Letter }
+import ./floor { Floor, side }
+import ./lane { Letter, has_slid }
+import ./move { Move, Refusal, is_legal }
+import ./reading { is_cleared, is_on }
 import ./setup { Setup, hand_sizes }
 import ./word { Word }
 
@@ -11,7 +13,15 @@ pub const max_players = 4
 type Player { name: Text, score: Int = 0, targets: List<Word> = [] }
 
 // The fields are private, so other modules learn of a target only through `view`.
-pub type Game { floor: Floor, bag: List<Letter>, deck: List<Word>, players: List<Player> }
+pub type Game {
+  floor: Floor,
+  bag: List<Letter>,
+  deck: List<Word>,
+  players: List<Player>,
+  turn: Size = 0,  // the seat of the player who moves next
+  round: Int = 1,
+}
+  claim @turn < @players.size
   // Nobody holds a target that the match's tiles can't spell.
   claim every player in @players {
     every word in player.targets { is_supplied(word, @bag, @floor) }
@@ -31,6 +41,83 @@ pub fn Game.new(names: [Text], take setup: Setup) -> Game {
   Game { floor, bag, deck, players }
 }
 
+pub fn points(word: Word) -> Int { 2 * word.size - 3 }
+
+// What everybody sees of a turn.
+pub data Report {
+  tilted: Floor,              // before any tiles are removed
+  claimed: List<List<Word>>,  // for each seat
+}
+
+// Keeps the targets that are unclaimed and can still be spelled, and replaces the others if it can.
+fn renewed(
+  targets: [Word],
+  claimed: [Word],
+  edit deck: List<Word>,
+  bag: [Letter],
+  floor: Floor,
+) -> List<Word> {
+  claim every word in result { is_supplied(word, bag, floor) }
+  claim every word in targets {
+    claimed.has(word) or not is_supplied(word, bag, floor) or result.has(word)
+  }
+
+  var kept = List<Word>()
+  for word in targets {
+    if not claimed.has(word) and dealing.can_spell(word, bag, floor) {
+      kept.push(word)
+    } else if dealing.draw(edit deck, word.size, bag, floor) is some(drawn) {
+      kept.push(drawn)
+    }
+  }
+
+  kept
+}
+
+pub fn Game.play(edit self, name: Str, move: Move) -> Report fails Refusal {
+  spec before = old self
+  claim succeeds
+    == (before.players[before.turn].name == name and is_legal(move, before.floor, before.bag))
+  claim if fails { identical(self, before) }
+  claim if succeeds { @turn == (before.turn + 1) % before.players.size }
+  claim if succeeds {
+    result.tilted == move.placed(before.floor, before.bag).tilted(move.direction)
+  }
+
+  // Each player is judged on the same tilted floor, whoever moved.
+  claim if succeeds {
+    @players.size == before.players.size
+      and result.claimed.size == before.players.size
+      and every seat, player in before.players {
+        result.claimed[seat] == player.targets.filter(word => is_on(result.tilted, word))
+          and @players[seat].name == player.name
+          and @players[seat].score
+            == player.score + result.claimed[seat].sum(word => 2 * word.size - 3)
+      }
+  }
+
+  claim if succeeds {
+    is_cleared(result.tilted, result.claimed.flat_map(words => words), @floor)
+  }
+
+  if @players[@turn].name != name { fail Refusal.not_your_turn }
+  tilted = move.placed(@floor, @bag).tilted(move.direction)
+  if move.action is :drop(letter) {
+    _ = @bag.remove(@bag.find(letter) else panic("the move is legal"))
+  }
+
+  claimed = @players.map(player => player.targets.filter(word => reading.reads(tilted, word)))
+  @floor = reading.cleared(tilted, claimed.flat_map(words => words))
+  for seat, edit player in @players {
+    player.score += claimed[seat].sum(word => points(word))
+    player.targets = renewed(player.targets, claimed[seat], edit @deck, @bag, @floor)
+  }
+
+  @turn = (@turn + 1) % @players.size
+  if @turn == 0 { @round += 1 }
+  Report { tilted, claimed }
+}
+
 pub data Standing { name: Text, score: Int }
 
 // All that one player may know.
@@ -38,6 +125,8 @@ pub data View {
   floor: Floor,
   bag: List<Letter>,
   standings: List<Standing>,  // in the order of play
+  turn: Size,
+  round: Int,
   targets: List<Word>,
 }
 
@@ -50,13 +139,15 @@ pub fn Game.view(self, name: Str) -> View {
     floor: @floor,
     bag: @bag,
     standings: @players.map(player => Standing { name: player.name, score: player.score }),
+    turn: @turn,
+    round: @round,
     targets: @players[@seat_of(name)].targets,
   }
 }
 
 // A player's view stays the same, whatever the deck and the other players' hands hold.
 pub proof fn targets_are_secret(a: Game, b: Game, name: Str) {
-  require a.floor == b.floor, a.bag == b.bag
+  require a.floor == b.floor, a.bag == b.bag, a.turn == b.turn, a.round == b.round
   require a.players.size == b.players.size, a.players.any(player => player.name == name)
   require every seat, player in a.players {
     player.name == b.players[seat].name

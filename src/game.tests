@@ -1,8 +1,88 @@
-import ./sketch { letters, sketch }
+import ./sketch { letters, sketch, square }
 
 test "players are dealt in turn, and only words that the tiles can spell" {
   deck: List<Word> = ["ZOO", "CAT", "STARE", "RAT", "CART", "SEA", "TOOT", "EAR", "STAR", "REST"]
   game = Game(["ann", "bob"], Setup { floor: sketch("C.O"), bag: letters("AERST"), deck })
   expect game.view("ann").targets == ["CAT", "SEA", "CART", "STARE"]
   expect game.view("bob").targets == ["RAT", "EAR", "STAR", "REST"]
+}
+
+const names: List<Text> = ["ann", "bob", "cy", "di"]
+
+// Each of `hands` is a player's targets, separated by spaces.
+fn game_with(rows: Str, bag: Str, hands: [Str], deck: Str = "") -> Game {
+  Game {
+    floor: sketch(rows),
+    bag: letters(bag),
+    deck: words_in(deck),
+    players: List.filled_by(hands.size, seat => Player {
+      name: names[seat],
+      targets: words_in(hands[seat]),
+    }),
+  }
+}
+
+fn words_in(text: Str) -> List<Word> {
+  text.words().map(word => Word.of(word) else panic("not a word"))
+}
+
+fn dropping(letter: Letter, name: Str, direction: floor.Direction) -> Move {
+  Move { action: :drop(letter), square: square(name), direction }
+}
+
+fn Game.scores(self) -> List<Int> { @players.map(player => player.score) }
+
+test "a tilt scores for the target's holder, whoever made it" {
+  var game = game_with(".C.A..", "DGOTX", ["DOG", "CAT"])
+  report = game.play("ann", dropping('T', "g1", :left))
+  expect report == Report { tilted: sketch("CAT"), claimed: [[], ["CAT"]] }
+  expect game.scores() == [0, 3]
+  expect game.floor == sketch("") and game.bag == letters("DGOX")
+}
+
+test "words that share tiles all score before any tile is removed" {
+  var game = game_with(".ATS O W", "CX", ["COW", "CAT CATS"])
+  _ = game.play("ann", dropping('C', "a1", :up))
+  expect game.scores() == [3, 8]
+  expect game.floor == sketch("")
+}
+
+test "a word that reads twice scores once, and both readings go" {
+  var game = game_with(".AT A T", "CDGO", ["CAT", "DOG"])
+  _ = game.play("ann", dropping('C', "a1", :up))
+  expect game.scores() == [3, 0]
+  expect game.floor == sketch("")
+}
+
+test "a word that the tilt breaks up doesn't score" {
+  var game = game_with("Ca", "DGOT", ["CAT", "DOG"])
+  _ = game.play("ann", dropping('T', "c1", :right))
+  expect game.scores() == [0, 0]
+  expect game.floor == sketch("Ca....T")
+}
+
+test "tiles don't slide into the gap that a word leaves" {
+  var game = game_with("CATDO", "GX", ["CAT", "DOG"])
+  _ = game.play("ann", dropping('X', "g1", :left))
+  expect game.floor == sketch("...DOX")
+}
+
+test "a target that's claimed, or that can't be spelled any more, is replaced" {
+  var game = game_with("CA", "DEGOT", ["CAT", "DOG COD"], deck: "TOE GOD EGO ODE")
+  _ = game.play("ann", dropping('T', "c1", :left))
+  expect game.view("ann").targets == ["GOD"]
+  expect game.view("bob").targets == ["DOG", "EGO"]
+}
+
+test "players take turns, and a refused move changes nothing" {
+  var game = game_with("#", "ACDGOT", ["CAT", "DOG"])
+  start = copy game
+  expect game.play("bob", dropping('D', "b1", :left)) fails :not_your_turn
+  expect game.play("ann", dropping('C', "a1", :left)) fails :square_taken
+  expect game == start
+
+  _ = game.play("ann", dropping('C', "b1", :left))
+  expect game.play("ann", dropping('A', "c1", :left)) fails :not_your_turn
+  _ = game.play("bob", Move { action: :wedge, square: square("b1"), direction: :right })
+  expect game.floor == sketch("#c") and game.round == 2 and game.turn == 0
 }
