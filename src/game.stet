@@ -9,6 +9,7 @@ import ./word { Word }
 
 pub const min_players = 2
 pub const max_players = 4
+pub const last_round = 12
 
 type Player { name: Text, score: Int = 0, targets: List<Word> = [] }
 
@@ -39,6 +40,25 @@ pub fn Game.new(names: [Text], take setup: Setup) -> Game {
   }
 
   Game { floor, bag, deck, players }
+}
+
+pub type Ending = last_player | last_round | no_targets | empty_bag | full_floor
+
+// Why the match is over, if it is.
+pub fn Game.ending(self) -> Ending? {
+  // While it's on, the player whose turn it is can drop a tile, and has a word to aim for.
+  claim if result is none {
+    not @bag.is_empty() and not @players[@turn].targets.is_empty() and any row in 0..side {
+      any column in 0..side { @floor.rows[row][column] is :empty }
+    }
+  }
+
+  if @players.size < min_players { return :last_player }
+  if @round > last_round { return :last_round }
+  if @players.any(player => player.targets.is_empty()) { return :no_targets }
+  if @bag.is_empty() { return :empty_bag }
+  if not @floor.rows.any(cells => cells.has(:empty)) { return :full_floor }
+  none
 }
 
 pub fn points(word: Word) -> Int { 2 * word.size - 3 }
@@ -77,7 +97,9 @@ fn renewed(
 pub fn Game.play(edit self, name: Str, move: Move) -> Report fails Refusal {
   spec before = old self
   claim succeeds
-    == (before.players[before.turn].name == name and is_legal(move, before.floor, before.bag))
+    == (before.ending() is none
+      and before.players[before.turn].name == name
+      and is_legal(move, before.floor, before.bag))
   claim if fails { identical(self, before) }
   claim if succeeds { @turn == (before.turn + 1) % before.players.size }
   claim if succeeds {
@@ -100,6 +122,7 @@ pub fn Game.play(edit self, name: Str, move: Move) -> Report fails Refusal {
     is_cleared(result.tilted, result.claimed.flat_map(words => words), @floor)
   }
 
+  if @ending() is not none { fail Refusal.match_over }
   if @players[@turn].name != name { fail Refusal.not_your_turn }
   tilted = move.placed(@floor, @bag).tilted(move.direction)
   if move.action is :drop(letter) {
@@ -118,6 +141,26 @@ pub fn Game.play(edit self, name: Str, move: Move) -> Report fails Refusal {
   Report { tilted, claimed }
 }
 
+// The player gives up their score and their targets. If it was their turn, it's the next player's.
+pub fn Game.leave(edit self, name: Str) {
+  require @players.size >= min_players
+  spec before = old self
+  spec gone = before.seat_of(name)
+  claim @players == before.players[..gone] + before.players[gone + 1..]
+  claim @players[@turn]
+    == before.players[
+      if gone == before.turn { (gone + 1) % before.players.size } else { before.turn }
+    ]
+
+  seat = @seat_of(name)
+  _ = @players.remove(seat)
+  if seat < @turn { @turn -= 1 }
+  if @turn == @players.size {
+    @turn = 0
+    @round += 1
+  }
+}
+
 pub data Standing { name: Text, score: Int }
 
 // All that one player may know.
@@ -128,6 +171,11 @@ pub data View {
   turn: Size,
   round: Int,
   targets: List<Word>,
+}
+
+// The players with the highest score, who share the win if they tie.
+pub fn winners(standings: [Standing]) -> List<Text> {
+  standings.filter(each => standings.all(other => other.score <= each.score)).map(each => each.name)
 }
 
 fn Game.seat_of(self, name: Str) -> Int {

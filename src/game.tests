@@ -86,3 +86,45 @@ test "players take turns, and a refused move changes nothing" {
   _ = game.play("bob", Move { action: :wedge, square: square("b1"), direction: :right })
   expect game.floor == sketch("#c") and game.round == 2 and game.turn == 0
 }
+
+test "a match ends after its last round, and then refuses moves" {
+  var game = game_with("", "ACDGOT" + "X".repeat(30), ["CAT", "DOG"])
+  for turn in 0..24 {
+    expect game.ending() is none
+    _ = game.play(names[turn % 2], dropping('X', "g7", if turn % 2 == 0 { :up } else { :left }))
+  }
+
+  expect game.ending() == :last_round
+  expect game.play("ann", dropping('X', "g7", :up)) fails :match_over
+}
+
+test "a match ends early if a player could do nothing" {
+  almost_full = ".TACGOD" + " XXXXXXX".repeat(6)
+  (rows, bag, ending) = each(
+    ("CA DGO", "TX", Ending.no_targets),
+    ("AC DGO", "T", Ending.empty_bag),
+    (almost_full, "TX", Ending.full_floor),
+  )
+  var game = game_with(rows, bag, ["CAT", "DOG"])
+  expect game.ending() is none
+  _ = game.play("ann", dropping('T', if ending is :full_floor { "a1" } else { "g1" }, :left))
+  expect game.ending() == ending
+}
+
+test "play goes on in order when a player leaves" {
+  (turn, leaver, next, round) =
+    each((1, "ann", "bob", 1), (1, "bob", "cy", 1), (1, "cy", "bob", 1), (2, "cy", "ann", 2))
+  var game = game_with("", "ACDGOT", ["CAT", "DOG", "COD"])
+  game.turn = turn
+  game.leave(leaver)
+  expect game.players[game.turn].name == next and game.round == round
+  expect game.ending() is none
+
+  game.leave(next)
+  expect game.ending() == :last_player
+}
+
+test "players who tie share the win" {
+  standings = List.filled_by(3, seat => Standing { name: names[seat], score: [5, 3, 5][seat] })
+  expect winners(standings) == ["ann", "cy"]
+}
