@@ -5,11 +5,11 @@ import ./lane { Letter, has_slid }
 import ./move { Move, Refusal, is_legal }
 import ./reading { is_cleared, is_on }
 import ./setup { Setup, hand_sizes }
-import ./word { Word }
+import ./word { Word, min_word_size }
 
 pub const min_players = 2
 pub const max_players = 4
-pub const last_round = 12
+pub const last_round = 15
 
 type Player { name: Text, score: Int = 0, targets: List<Word> = [] }
 
@@ -61,7 +61,12 @@ pub fn Game.ending(self) -> Ending? {
   none
 }
 
-pub fn points(word: Word) -> Int { 2 * word.size - 3 }
+// Each extra letter is much harder to line up.
+pub fn points(word: Word) -> Int {
+  claim result > 0
+
+  [3, 6, 10, 15, 21][word.size - min_word_size]
+}
 
 // What everybody sees of a turn.
 pub data Report {
@@ -113,8 +118,7 @@ pub fn Game.play(edit self, name: Str, move: Move) -> Report fails Refusal {
       and every seat, player in before.players {
         result.claimed[seat] == player.targets.filter(word => is_on(result.tilted, word))
           and @players[seat].name == player.name
-          and @players[seat].score
-            == player.score + result.claimed[seat].sum(word => 2 * word.size - 3)
+          and @players[seat].score == player.score + result.claimed[seat].sum(word => points(word))
       }
   }
 

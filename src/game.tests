@@ -1,3 +1,6 @@
+import random
+import ./bot
+import ./word { WordList }
 import ./sketch { letters, sketch, square }
 
 test "players are dealt in turn, and only words that the tiles can spell" {
@@ -43,7 +46,7 @@ test "a tilt scores for the target's holder, whoever made it" {
 test "words that share tiles all score before any tile is removed" {
   var game = game_with(".ATS O W", "CX", ["COW", "CAT CATS"])
   _ = game.play("ann", dropping('C', "a1", :up))
-  expect game.scores() == [3, 8]
+  expect game.scores() == [3, 9]
   expect game.floor == sketch("")
 }
 
@@ -89,7 +92,7 @@ test "players take turns, and a refused move changes nothing" {
 
 test "a match ends after its last round, and then refuses moves" {
   var game = game_with("", "ACDGOT" + "X".repeat(30), ["CAT", "DOG"])
-  for turn in 0..24 {
+  for turn in 0..30 {
     expect game.ending() is none
     _ = game.play(names[turn % 2], dropping('X', "g7", if turn % 2 == 0 { :up } else { :left }))
   }
@@ -127,4 +130,53 @@ test "play goes on in order when a player leaves" {
 test "players who tie share the win" {
   standings = List.filled_by(3, seat => Standing { name: names[seat], score: [5, 3, 5][seat] })
   expect winners(standings) == ["ann", "cy"]
+}
+
+const word_file: [u8] = embed "../words.txt"
+const word_list = WordList.parse(word_file)
+
+fn Game.tiles(self) -> List<u8> { (@bag + @floor.letters()).map(letter => u8(letter)).sorted() }
+
+// Every row and column as text, so that a plain search finds the words.
+fn lines_of(shown: Floor) -> List<Text> {
+  var lines = List.filled(2 * side, Text())
+  for row, cells in shown.rows {
+    for column, cell in cells {
+      lines[row].push(cell.letter() else '.')
+      lines[side + column].push(cell.letter() else '.')
+    }
+  }
+
+  lines
+}
+
+test "whole matches keep their tiles, and score just the targets that read" {
+  count = each(2..=4)
+  var rng = random.new(count), claims = 0
+  for _ in 0..3 {
+    var game = Game(names[..count], Setup.random(word_list, edit rng))
+    expect game.players.all(player => player.targets.map(word => word.size) == [3, 3, 4, 5])
+    while game.ending() is none {
+      before = copy game
+      name = names[game.turn]
+      report = game.play(name, bot.choose(game.view(name), edit rng, 100))
+
+      lines = lines_of(report.tilted)
+      for seat, player in before.players {
+        expect report.claimed[seat]
+          == player.targets.filter(word => lines.any(line => line.contains(word)))
+        claims += report.claimed[seat].size
+      }
+
+      on_floor = report.tilted.letters().map(letter => u8(letter))
+      expect (on_floor + game.bag.map(letter => u8(letter))).sorted() == before.tiles()
+      if report.claimed.all(words => words.is_empty()) { expect game.tiles() == before.tiles() }
+
+      held = game.players.flat_map(player => player.targets)
+      expect Set.of(held).size == held.size
+      expect not held.any(word => reading.reads(game.floor, word))
+    }
+  }
+
+  expect claims >= 6  // or the matches would be too dull to play, and would test little
 }
