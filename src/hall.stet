@@ -1,22 +1,27 @@
 // The state that all connections share: who is here, and what they have yet to be sent.
+part rooms
+
 import shared_state { SharedState, Table, Tx, Visitor }
 import tasks
+import ./command { Command, Mistake }
+import ./game { max_players }
+import ./name { Name }
 
 const max_outbox_size = 64 << 10  // A guest who falls further behind than this is disconnected.
 const output_added = tasks.Notify.new()
 
-// Other players see names, so one mustn't be able to pass for a message or move their cursor.
-pub type Name = Text where 1 <= it.size <= 16 and it.bytes.all(b => b is 'a'..='z' | '0'..='9')
-
 // What a guest has yet to be sent. If `is_last` is set, their connection ends after that.
 pub data Outbox { text: Text = "", is_last: Bool = false }
 
-type Guest { outbox: Outbox = Outbox {} }
+type Guest { outbox: Outbox = Outbox {}, room: Text? = none }
 
 pub shared port Shared = SharedState<Hall>
-pub type Hall { guests: Table<Text, Guest> = Table() }
+pub type Hall { guests: Table<Text, Guest> = Table(), rooms: Table<Text, Room> = Table() }
 
-fn Hall.visit_tables(edit self, edit visitor: Visitor) { @guests.visit(edit visitor) }
+fn Hall.visit_tables(edit self, edit visitor: Visitor) {
+  @guests.visit(edit visitor)
+  @rooms.visit(edit visitor)
+}
 
 pub fn new() -> SharedState<Hall> { shared_state.new(Hall {}, Hall.visit_tables) }
 
@@ -43,8 +48,24 @@ pub fn Hall.take_outbox(edit self, name: Str) -> Outbox {
 pub fn Hall.arrive(edit self, edit tx: Tx, name: Name) -> Bool {
   if @guests.has(name) { return false }
   @guests.put(name, Guest {})
-  @tell(edit tx, name, "Hello, {name}.")
+  @tell(edit tx, name, "Hello, {name}. Type join to find a match, or help for the rules.")
   true
 }
 
-pub fn Hall.depart(edit self, name: Str) { @guests.remove(name) }
+pub fn Hall.depart(edit self, edit tx: Tx, name: Str) {
+  if @guests.at(name).room is some(room) { @leave(edit tx, name, room) }
+  @guests.remove(name)
+}
+
+pub fn Hall.obey(edit self, edit tx: Tx, name: Str, order: Command) fails Mistake {
+  match order {
+    :help => @tell(edit tx, name, command.help)
+    :quit => {
+      @tell(edit tx, name, "Goodbye.")
+      @guests.at_to_edit(name).outbox.is_last = true
+    }
+    :rooms => @tell(edit tx, name, @room_list())
+    :join(room) => @join(edit tx, name, room)
+    :leave => @leave(edit tx, name, @room_of(name))
+  }
+}

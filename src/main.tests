@@ -86,3 +86,52 @@ test "the server won't start without enough words" with scenarios {
     expect run_command("--listen 127.0.0.1:8090 --words missing.txt").exit_code == 1
   })
 }
+
+// Brings each guest into a room, and reads all that they've been told.
+fn gather(room: Str, names: [Str]) {
+  for name in names {
+    arrive(name)
+    expect send(name, "join {room}\n").starts_with("{name} joins {room}.")
+  }
+
+  for name in names { _ = receive(name) }
+}
+
+test "guests join and leave rooms, and an empty room closes" with scenarios {
+  with_server(() => {
+    gather("temple", ["ann"])
+    gather("crypt", ["cy"])
+    arrive("bob")
+    expect send("bob", "rooms\n") == "crypt: cy\ntemple: ann\n"
+    expect send("bob", "leave\n") == "You aren't in a room. Type join.\n"
+    expect send("bob", "JOIN\n").starts_with("bob joins temple. Here: ann, bob.")
+    expect receive("ann").starts_with("bob joins temple. Here: ann, bob.")
+    expect send("bob", "join crypt\n") == "You're in temple already. Type leave first.\n"
+
+    close("ann")
+    expect receive("bob") == "ann leaves temple.\n"
+    expect send("bob", "leave\nrooms\n") == "bob leaves temple.\ncrypt: cy\n"
+    expect receive("cy") == ""
+  })
+}
+
+test "only one of the guests who go for the last seat at once gets it" with scenarios {
+  with_server(() => {
+    gather("temple", ["ann", "bob", "cy"])
+    late = ["di", "ed", "flo"]
+    for name in late { arrive(name) }
+    replies = simulate(only: [], () => tasks.map(late, name => send(name, "join\n")))
+    expect replies.count(reply => reply.contains("joins temple.")) == 1
+    expect replies.count(reply => reply == "That room is full.\n") == 2
+  })
+}
+
+test "a bad line gets advice, and the guest stays connected" with scenarios {
+  with_server(() => {
+    arrive("ann")
+    expect send("ann", "\n  \r\n") == ""
+    expect send("ann", "dance\n") == "I don't know that command. Type help for the list.\n"
+    expect send("ann", "join a b\n") == "A room's name is 1 to 16 letters or digits.\n"
+    expect send("ann", "{"x".repeat(5000)}\nquit\n") == "That line is too long.\nGoodbye.\n"
+  })
+}

@@ -3,7 +3,9 @@ import net
 import shared_state
 import tasks
 import server/listener
-import ./hall { Name, Shared }
+import ./command
+import ./hall { Shared }
+import ./name { Name }
 
 const max_line_size = 256
 
@@ -18,7 +20,7 @@ pub const options: listener.Options = listener.Options {
 unique type Visit { name: Text } cleanup depart(name)
 
 fn depart(name: Str) {
-  shared_state.change(Shared, (state, _) => state.depart(name))
+  shared_state.change(Shared, (state, tx) => state.depart(edit tx, name))
 }
 
 fn ask_name(edit connection: listener.Connection) -> Visit {
@@ -52,9 +54,24 @@ pub fn handle_connection(edit connection: listener.Connection) {
       max_line_size,
       hall.output_for(visit.name),
       () => shared_state.read(Shared, state => state.has_output(visit.name)),
-    ) else continue
+    ) catch :too_long {
+      // Hanging up would cost a player their match.
+      connection.skip_line()
+      connection.send("That line is too long.\n")
+      continue
+    }
 
-    if line.trim().equals_no_case_ascii("quit") { return connection.send("Goodbye.\n") }
+    if line is some(typed) { run_line(visit.name, typed) }
+  }
+}
+
+// A command that fails changes nothing, since its draft of the hall is dropped.
+fn run_line(name: Str, line: [u8]) {
+  {
+    order = command.parse(line) else return
+    shared_state.change(Shared, (state, tx) => state.obey(edit tx, name, order))
+  } catch mistake {
+    shared_state.change(Shared, (state, tx) => state.tell(edit tx, name, mistake.advice))
   }
 }
 
