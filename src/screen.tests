@@ -1,0 +1,53 @@
+import ./sketch { letters, sketch, square }
+
+const standings: List<Standing> = [
+  Standing { name: "ann", score: 3 },
+  Standing { name: "bob", score: 9 },
+]
+
+fn sample_view() -> View {
+  View {
+    floor: sketch("C.a .# . . . . ......T"),
+    bag: letters("AAABCDEFGHIJKLMNOO"),
+    standings,
+    turn: 1,
+    round: 4,
+    targets: ["CAT", "LAMB"],
+  }
+}
+
+expect draw_view(sample_view(), "ann") == """
+      a  b  c  d  e  f  g
+    +---------------------+
+  1 | C  . [A] .  .  .  . |  Round 4 of 15
+  2 | . ### .  .  .  .  . |    ann 3
+  3 | .  .  .  .  .  .  . |  > bob 9
+  4 | .  .  .  .  .  .  . |
+  5 | .  .  .  .  .  .  . |
+  6 | .  .  .  .  .  .  . |
+  7 | .  .  .  .  .  .  T |
+    +---------------------+
+  Bag: A:3 B:1 C:1 D:1 E:1 F:1 G:1 H:1 I:1 J:1 K:1 L:1 M:1
+       N:1 O:2
+  Your targets: CAT (3)  LAMB (6)
+  Waiting for bob.
+  """
+
+test "a move shows the words that it claims, and whose they were" {
+  move = Move { action: :drop('T'), square: square("g1"), direction: :left }
+  quiet = Report { tilted: sketch("CaTS"), claimed: [[], []] }
+  expect draw_move("ann", move, quiet, standings) == "ann drops T on g1 and tilts the floor left."
+
+  drawn = draw_move("ann", move, Report { ..quiet, claimed: [[], ["CAT"]] }, standings)
+  expect drawn.contains("\n1 |*C**A**T* S  .  .  . |\n")
+  expect drawn.ends_with("\nbob claims CAT for 3 points!")
+}
+
+test "the result ranks the players, and names each winner" {
+  drawn = draw_result(sample_view(), :last_round)
+  expect drawn.lines()[2].ends_with("|  bob 9") and drawn.lines()[3].ends_with("|  ann 3")
+  expect drawn.ends_with("\nThat was the last round. bob wins!")
+
+  tied = View { ..sample_view(), standings: standings.map(each => Standing { ..each, score: 3 }) }
+  expect draw_result(tied, :empty_bag).ends_with("\nThe bag is empty. ann and bob share the win!")
+}
