@@ -1,7 +1,11 @@
 // The lines that a guest can type.
+import ./floor { Direction, Index, Square }
+import ./game
+import ./lane { Letter }
+import ./move { Action, Move }
 import ./name { Name }
 
-pub type Command = help | quit | rooms | join(Name) | leave
+pub type Command = help | quit | rooms | join(Name) | leave | start | look | play(Move)
 
 // Says what to type instead. It never repeats the guest's own text.
 pub data Mistake { advice: Text }
@@ -9,21 +13,62 @@ pub data Mistake { advice: Text }
 const default_room: Name = "temple"
 
 pub const help = """
+  Make your secret targets read across or down. On your turn, drop any letter
+  from the bag or wedge a loose tile, and then tilt the floor. Loose tiles slide
+  until they meet a wall, a pillar ###, a wedged tile [A] or each other. Every
+  target that then reads scores for its holder, whoever tilted, and its tiles
+  leave the match. The highest score after {game.last_round} rounds wins.
+
   rooms              list the rooms that have a seat free
   join [ROOM]        join a room, or open a new one
-  leave              leave your room
+  start              start a match for the 2 to 4 players in your room
+  drop E c3 left     drop an E on c3, and tilt left, right, up or down (l r u d)
+  wedge c3 up        fix the tile on c3 in place, and tilt
+  look               draw the floor again
+  leave              leave your room, and give up its match
   help, quit
   """
+
+fn parse_square(text: Str) -> Square? {
+  [column, row] = text.bytes else return none
+  Square { row: try Index.of(Int(row) - '1'), column: try Index.of(Int(column) - 'a') }
+}
+
+fn parse_move(words: [Str]) -> Move {
+  (action, square, tilt) = match words {
+    ["drop", tile, square, tilt] => {
+      letter = if tile.size == 1 { Letter.of(tile[0].upper_ascii()) } else { none }
+      (
+        Action.drop(letter else fail Mistake { advice: "A tile is one letter, A to Z." }),
+        square,
+        tilt,
+      )
+    }
+    ["wedge", square, tilt] => (Action.wedge, square, tilt)
+    else => fail Mistake { advice: "A move looks like drop E c3 left, or wedge c3 up." }
+  }
+
+  Move {
+    action,
+    square: parse_square(square) else fail Mistake { advice: "Squares go from a1 to g7." },
+    direction: Direction.all.first_where(each => tilt == each.name or tilt == each.name[..1])
+      else fail Mistake { advice: "Tilt left, right, up or down." },
+  }
+}
 
 // Returns none for a blank line.
 pub fn parse(line: [u8]) -> Command? fails Mistake {
   text = line.lower_ascii().utf8_lossy()
-  match text.words().list() {
+  words = text.words().list()
+  match words {
     [] => none
     ["help"] => :help
     ["quit"] => :quit
     ["rooms"] => :rooms
     ["leave"] => :leave
+    ["start"] => :start
+    ["look"] => :look
+    ["drop" | "wedge", ..] => :play(parse_move(words))
     ["join"] => :join(default_room)
     ["join", room] if Name.of(room) is some(name) => :join(name)
     ["join", ..] => fail Mistake { advice: "A room's name is 1 to 16 letters or digits." }

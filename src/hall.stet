@@ -1,11 +1,16 @@
 // The state that all connections share: who is here, and what they have yet to be sent.
-part rooms
+part rooms, matches
 
+import random
 import shared_state { SharedState, Table, Tx, Visitor }
 import tasks
 import ./command { Command, Mistake }
-import ./game { max_players }
+import ./game { Game, max_players, min_players }
+import ./move { Move, Refusal }
 import ./name { Name }
+import ./screen
+import ./setup { Setup }
+import ./word { WordList }
 
 const max_outbox_size = 64 << 10  // A guest who falls further behind than this is disconnected.
 const output_added = tasks.Notify.new()
@@ -57,7 +62,7 @@ pub fn Hall.depart(edit self, edit tx: Tx, name: Str) {
   @guests.remove(name)
 }
 
-pub fn Hall.obey(edit self, edit tx: Tx, name: Str, order: Command) fails Mistake {
+pub fn Hall.obey(edit self, edit tx: Tx, name: Str, order: Command, words: WordList) fails Mistake {
   match order {
     :help => @tell(edit tx, name, command.help)
     :quit => {
@@ -67,5 +72,11 @@ pub fn Hall.obey(edit self, edit tx: Tx, name: Str, order: Command) fails Mistak
     :rooms => @tell(edit tx, name, @room_list())
     :join(room) => @join(edit tx, name, room)
     :leave => @leave(edit tx, name, @room_of(name))
+    :start => {
+      var rng = random.new(Random.bytes(8).load_le64(0))
+      @start(edit tx, name, Setup.random(words, edit rng))
+    }
+    :look => @tell(edit tx, name, screen.draw_view(@game_of(name).view(name), name))
+    :play(move) => @play(edit tx, name, move)
   }
 }

@@ -29,14 +29,14 @@ fn load_words(file: cli.File) -> WordList {
 
 fn main() {
   Options { listen: address, words: file } = cli.read<Options>("tilting-floor")
-  _ = load_words(file)
+  words = load_words(file)
   with Shared = hall.new() {
     has_listened = listener.serve(
       address.host,
       address.port,
       talk.options,
       port => Console.line("listening on {address.line_with_port(port)}"),
-      connection => talk.handle_connection(edit connection),
+      connection => talk.handle_connection(edit connection, words),
       talk.send_goodbye,
     )
     if not has_listened { tasks.quit(1) }

@@ -135,3 +135,72 @@ test "a bad line gets advice, and the guest stays connected" with scenarios {
     expect send("ann", "{"x".repeat(5000)}\nquit\n") == "That line is too long.\nGoodbye.\n"
   })
 }
+
+// Drops the bag's first letter on the first empty square that a player's screen shows.
+fn some_move(screen: Str) -> Text {
+  letter = screen.lines().last_where(line => line.starts_with("Bag: ")) else panic("no bag")
+  rows = screen.lines().filter(line => line.get(2) == '|').last_items(7)
+  row = rows.first_where(line => line.contains(".")) else panic("the floor is full")
+  column = ((row.find('.') else panic("the row is full")) - 3) / 3
+  "drop {letter[5..6]} {Char(u8('a' + column))}{row[..1]} down\n"
+}
+
+test "two players play a match to its end, and the other goes first in the next" with scenarios {
+  with_server(() => {
+    gather("temple", ["ann"])
+    expect send("ann", "start\n") == "Wait for another player to join.\n"
+    expect send("ann", "look\n") == "No match is on. Type start to begin one.\n"
+    gather("temple", ["bob"])
+    expect send("bob", "start\n").ends_with("Waiting for ann.\n")
+
+    arrive("cy")
+    expect send("cy", "join\n") == "A match is on in that room. Try another.\n"
+    var turns = 0, screen = receive("ann")
+    while not screen.contains("Type start for another match") {
+      expect turns < 30 and screen.contains("Your turn")
+      _ = send(["ann", "bob"][turns % 2], some_move(screen))
+      turns += 1
+      screen = receive(["ann", "bob"][turns % 2])
+    }
+
+    expect receive("cy") == ""
+    expect send("ann", "start\n").ends_with("Waiting for bob.\n")
+  })
+}
+
+test "a match goes on when a player hangs up, and the last one left wins" with scenarios {
+  with_server(() => {
+    gather("temple", ["ann", "bob", "cy"])
+    _ = send("ann", "start\n")
+    close("ann")
+    expect receive("bob").ends_with("Your turn: drop LETTER SQUARE TILT, or wedge SQUARE TILT.\n")
+    expect send("cy", "look\n").ends_with("Waiting for bob.\n")
+    expect send("cy", "leave\n") == "cy leaves temple.\n"
+    expect receive("bob").contains("Only one player is left. bob wins!")
+  })
+}
+
+test "when everyone starts, moves or leaves at once, it happens in some one order" with scenarios {
+  names = ["ann", "bob", "cy"]
+  with_server(() => {
+    gather("temple", names)
+    simulate(only: [], () => {
+      starts = tasks.map(names, name => send(name, "start\n"))
+      expect starts.count(reply => reply.contains("has started already")) == 2
+
+      // All three drop a tile twice. Nobody may move twice running, or before their turn.
+      move = some_move(starts[0])
+      replies = tasks.map(names, name => send(name, move + move))
+      for reply in replies {
+        movers = reply.lines().filter(line => line.contains(" drops ")).map(line => line.cut(' ').0)
+        expect not movers.is_empty()
+        for i, mover in movers { expect mover == names[i % 3] }
+      }
+
+      _ = tasks.map(names, name => send(name, "quit\n"))
+    })
+
+    arrive("di")
+    expect send("di", "rooms\n") == "No room is waiting for players. Type join to open one.\n"
+  })
+}

@@ -3,9 +3,10 @@ part of hall
 
 const max_rooms_listed = 20
 
-type Room { members: List<Text> = [] }
+// While a match is on, its players are the members, in the same order.
+type Room { members: List<Text> = [], game: Game? = none }
 
-fn Room.has_free_seat(self) -> Bool { @members.size < max_players }
+fn Room.has_free_seat(self) -> Bool { @game is none and @members.size < max_players }
 
 fn Hall.room_of(self, name: Str) -> Text {
   @guests.at(name).room else fail Mistake { advice: "You aren't in a room. Type join." }
@@ -33,9 +34,19 @@ fn Hall.join(edit self, edit tx: Tx, name: Str, room_name: Name) {
   }
 
   edit room = @rooms.get_or_insert(room_name, Room {})
+  if room.game is not none {
+    fail Mistake { advice: "A match is on in that room. Try another." }
+  }
+
   if not room.has_free_seat() { fail Mistake { advice: "That room is full." } }
   room.members.push(name)
-  news = "{name} joins {room_name}. Here: {room.members.join(", ")}."
+  hint = if room.members.size < min_players {
+    "Waiting for players."
+  } else {
+    "Type start to play."
+  }
+
+  news = "{name} joins {room_name}. Here: {room.members.join(", ")}. {hint}"
   @guests.at_to_edit(name).room = room_name
   @tell_room(edit tx, room_name, news)
 }
@@ -45,5 +56,6 @@ fn Hall.leave(edit self, edit tx: Tx, name: Str, room_name: Str) {
   @guests.at_to_edit(name).room = none
   edit room = @rooms.at_to_edit(room_name)
   room.members.retain(member => member != name)
-  if room.members.is_empty() { @rooms.remove(room_name) }
+  if edit room.game is some(current) { current.leave(name) }
+  if room.members.is_empty() { @rooms.remove(room_name) } else { @show_game(edit tx, room_name) }
 }

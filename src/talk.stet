@@ -6,6 +6,7 @@ import server/listener
 import ./command
 import ./hall { Shared }
 import ./name { Name }
+import ./word { WordList }
 
 const max_line_size = 256
 
@@ -41,7 +42,7 @@ fn ask_name(edit connection: listener.Connection) -> Visit {
   }
 }
 
-pub fn handle_connection(edit connection: listener.Connection) {
+pub fn handle_connection(edit connection: listener.Connection, words: WordList) {
   visit = ask_name(edit connection)
   connection.idle_timeout = forever  // A player may think or wait. TCP keepalive drops a dead one.
   loop {
@@ -61,15 +62,15 @@ pub fn handle_connection(edit connection: listener.Connection) {
       continue
     }
 
-    if line is some(typed) { run_line(visit.name, typed) }
+    if line is some(typed) { run_line(visit.name, typed, words) }
   }
 }
 
 // A command that fails changes nothing, since its draft of the hall is dropped.
-fn run_line(name: Str, line: [u8]) {
+fn run_line(name: Str, line: [u8], words: WordList) {
   {
     order = command.parse(line) else return
-    shared_state.change(Shared, (state, tx) => state.obey(edit tx, name, order))
+    shared_state.change(Shared, (state, tx) => state.obey(edit tx, name, order, words))
   } catch mistake {
     shared_state.change(Shared, (state, tx) => state.tell(edit tx, name, mistake.advice))
   }

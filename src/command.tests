@@ -1,0 +1,33 @@
+import ./sketch { square }
+
+test "a move can be typed in either case, with a tilt's name or its initial" {
+  dropped = Move { action: :drop('E'), square: square("a7"), direction: :left }
+  expect parse(each("drop e a7 left", " DROP  E\tA7 L ")) == :play(dropped)
+  expect parse("wedge g1 d")
+    == :play(Move { action: :wedge, square: square("g1"), direction: :down })
+}
+
+test "a bad move gets advice on the part that's wrong" {
+  expect parse("drop {each("ee", "4", "é")} a1 up") fails Mistake {
+    advice: "A tile is one letter, A to Z.",
+  }
+
+  expect parse("wedge {each("h1", "a8", "a0", "1a", "a", "a11", "é")} up") fails Mistake {
+    advice: "Squares go from a1 to g7.",
+  }
+
+  expect parse("wedge a1 north") fails Mistake { advice: "Tilt left, right, up or down." }
+  expect parse(each("drop", "drop e a1", "wedge a1 up up")) fails Mistake {
+    advice: "A move looks like drop E c3 left, or wedge c3 up.",
+  }
+}
+
+test "any bytes are a command, a blank or a mistake" (
+  tile: List<u8>,
+  place: List<u8>,
+  tilt: List<u8>,
+) {
+  _ = parse(concat(["drop ", tile, " ", place, " ", tilt])) catch mistake {
+    expect not mistake.advice.is_empty()
+  }
+}
