@@ -5,7 +5,16 @@ import ./lane { Letter }
 import ./move { Action, Move }
 import ./name { Name }
 
-pub type Command = help | quit | rooms | join(Name) | leave | start | look | play(Move)
+pub type Command =
+  | help
+  | quit
+  | rooms
+  | join(Name)
+  | leave
+  | start
+  | look
+  | play(Move)
+  | preview(Move)
 
 // Says what to type instead. It never repeats the guest's own text.
 pub data Mistake { advice: Text }
@@ -24,6 +33,7 @@ pub const help = """
   start              start a match for the 2 to 4 players in your room
   drop E c3 left     drop an E on c3, and tilt left, right, up or down (l r u d)
   wedge c3 up        fix the tile on c3 in place, and tilt
+  try MOVE           see what a move would do, without making it
   look               draw the floor again
   leave              leave your room, and give up its match
   help, quit
@@ -69,6 +79,7 @@ pub fn parse(line: [u8]) -> Command? fails Mistake {
     ["start"] => :start
     ["look"] => :look
     ["drop" | "wedge", ..] => :play(parse_move(words))
+    ["try", ..] => :preview(parse_move(words[1..]))
     ["join"] => :join(default_room)
     ["join", room] if Name.of(room) is some(name) => :join(name)
     ["join", ..] => fail Mistake { advice: "A room's name is 1 to 16 letters or digits." }

@@ -5,9 +5,10 @@ import random
 import shared_state { SharedState, Table, Tx, Visitor }
 import tasks
 import ./command { Command, Mistake }
-import ./game { Game, max_players, min_players }
+import ./game { Game, View, max_players, min_players }
 import ./move { Move, Refusal }
 import ./name { Name }
+import ./reading
 import ./screen
 import ./setup { Setup }
 import ./word { WordList }
@@ -78,5 +79,6 @@ pub fn Hall.obey(edit self, edit tx: Tx, name: Str, order: Command, words: WordL
     }
     :look => @tell(edit tx, name, screen.draw_view(@game_of(name).view(name), name))
     :play(move) => @play(edit tx, name, move)
+    :preview(move) => @tell(edit tx, name, preview(@game_of(name).view(name), move))
   }
 }

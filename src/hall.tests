@@ -79,3 +79,23 @@ test "a move that's refused says why" {
   var hall = hall_with_match()
   expect hall.type_line(name, line) fails Mistake { advice }
 }
+
+test "trying a move shows only your own words, tells nobody else, and changes nothing" {
+  var hall = hall_with_match()
+  for name in ["ann", "bob"] { _ = hall.hear(name) }
+  start = copy hall.game_of("ann")
+
+  hall.type_line("ann", "try drop t g1 left")
+  ann = hall.hear("ann")
+  expect ann.contains("1 | C  A  T  .  .  .  . |")
+  expect ann.ends_with("That would make none of your targets. Nothing has moved.\n")
+  expect hall.hear("bob") == ""
+
+  hall.type_line("bob", "try drop t g1 left")
+  expect hall.hear("bob").ends_with("That would make CAT. Nothing has moved.\n")
+  expect hall.type_line("bob", "try wedge a1 up") fails Mistake {
+    advice: "There's no loose tile on that square.",
+  }
+
+  expect hall.game_of("ann") == start
+}

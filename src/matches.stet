@@ -76,3 +76,15 @@ fn Hall.play(edit self, edit tx: Tx, name: Str, move: Move) {
   @rooms.at_to_edit(room_name).game = after
   @show_game(edit tx, room_name)
 }
+
+// This has only the player's view, so that trying moves can't reveal anyone else's target.
+fn preview(view: View, move: Move) -> Text {
+  placed = move.placed(view.floor, view.bag) catch refusal {
+    fail Mistake { advice: advice_for(refusal) }
+  }
+
+  tilted = placed.tilted(move.direction)
+  claimed = view.targets.filter(word => reading.reads(tilted, word))
+  outcome = if claimed.is_empty() { "none of your targets" } else { claimed.join(" and ") }
+  "{screen.draw_floor(tilted, claimed)}\nThat would make {outcome}. Nothing has moved."
+}
