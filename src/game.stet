@@ -111,6 +111,14 @@ pub fn Game.play(edit self, name: Str, move: Move) -> Report fails Refusal {
     result.tilted == move.placed(before.floor, before.bag).tilted(move.direction)
   }
 
+  // The bag gives up the tile that's dropped, and no other.
+  claim if succeeds {
+    every letter: Letter {
+      @bag.count(each => each == letter)
+        == before.bag.count(each => each == letter) - Int(move.action == :drop(letter))
+    }
+  }
+
   // Each player is judged on the same tilted floor, whoever moved.
   claim if succeeds {
     @players.size == before.players.size
