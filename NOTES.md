@@ -4,7 +4,8 @@
 - **What is "the match's tile supply"?** Taken to be every tile that's still in the match, in the bag or on the floor. It has to hold each letter as many times as the word does.
 - **Where does a dropped tile come from?** The player picks any letter in a shared, open bag. There are no racks.
 - **Does CAT read inside SCATS?** Taken as yes. Words read left to right or top to bottom only.
-- **How does a match end?** The spec doesn't say. It lasts a fixed number of rounds, and the highest score wins.
+- **How does a match end?** The spec doesn't say. It lasts 15 rounds, and the highest score wins.
+- **Should a slow player be timed out?** Taken as no. A turn has no clock, so the others can only wait or leave.
 
 ## Rules that must always hold
 1. A tilt slides every loose tile as far as it can go, and never past another tile, a pillar or a wedge.
@@ -14,3 +15,20 @@
 5. Nobody else sees my target until it scores.
 6. Nobody moves out of turn, and a move that's refused costs me nothing.
 7. While a match is on, it's somebody's turn and they have a move, even after someone leaves.
+
+## Other rules
+- The floor is 7 by 7. It starts with 5 pillars, none on an edge, and 10 loose tiles, none side by side.
+- A match's tiles are the letters of 20 words picked from the list. Its targets come from a deck of up to 60 words of each length.
+- A first hand has words of 3, 3, 4 and 5 letters, and a replacement is as long as the word it replaces. Where the deck has no such word, the nearest length is dealt.
+- No word is dealt twice in a match, or while it already reads on the floor.
+- A target that the tiles can no longer spell is replaced, and only its holder is told. If nothing can be dealt, the hand shrinks.
+- There's no limit on wedges. A wedged tile counts in words, and stays until one claims it.
+- A tilt may move nothing. A word counts only after the tilt, and tiles don't slide into the gap that it leaves until the next one.
+- A target that reads in two places scores once, and loses the tiles of both.
+- A match ends at once if the bag is empty, the floor is full, a player has no target or one player is left. Players who tie share the win.
+- Players move in the order that they joined, and the first goes last in the room's next match. Nobody can join during a match.
+- Leaving or hanging up gives up the match and the score. There's no rejoining, and nothing survives a restart.
+- `try` works out of turn too, and shows only the player's own words.
+- Names of guests and rooms are 1 to 16 letters or digits, in any case. There are no passwords. `join` alone joins the room `temple`, and `rooms` lists at most 20.
+- A mistyped command gets advice, and a line of over 256 bytes is skipped. Before a name is given, such a line or a minute's silence ends the connection.
+- A guest with more than 64 KB waiting to be sent is disconnected.
