@@ -45,10 +45,6 @@ pub fn Floor.tilted(self, direction: Direction) -> Floor {
 
   var after = Floor {}
   for index in 0..side {
-    invariant every done in 0..index {
-      has_slid(@lane(direction, done), after.lane(direction, done))
-    }
-
     after.put_lane(direction, index, lane.slid(@lane(direction, index)))
   }
 

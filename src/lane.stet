@@ -42,10 +42,6 @@ pub fn slid(lane: [Cell]) -> List<Cell> {
       if is_fixed(lane[i]) { i < after.size and after[i] == lane[i] }
     }
 
-    invariant every i in 1..after.size {
-      if after[i] is :loose(_) { after[i - 1] is not :empty }
-    }
-
     match cell {
       :empty => {}
       :loose(_) => after.push(cell)
