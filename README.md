@@ -33,7 +33,7 @@ You hold four secret targets. Every target that reads across or down after a til
 NOTES.md has the finer rules.
 
 ## What's proved
-- A tilt keeps the tiles and pillars of each row or column in order, leaves pillars and wedges where they are, and slides every loose tile as far as it can go. That `left` means left, and so on, is only tested.
+- A tilt keeps the tiles and pillars of each row or column in order, leaves pillars and wedges where they are, and slides every loose tile as far as it can go. Which squares it slides along for each direction is only tested.
 - After a tilt, each player scores exactly those of their targets that read across or down, all judged on the same floor. Just those words' tiles are removed. What a word is worth is only tested.
 - A move changes one square before the tilt, and takes from the bag only the tile that it drops.
 - Nobody ever holds a target that the tiles in the bag and on the floor can't spell.

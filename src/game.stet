@@ -191,6 +191,8 @@ pub fn winners(standings: [Standing]) -> List<Text> {
 }
 
 fn Game.seat_of(self, name: Str) -> Int {
+  claim @players[result].name == name
+
   @players.find_where(player => player.name == name) else panic("only a player has a seat")
 }
 
