@@ -1,6 +1,6 @@
 // Finds words on the floor, and takes their tiles off it.
-import arrays
 import ./floor { Floor, Square, side }
+import ./lane { Cell }
 import ./word { Word }
 
 spec fn shows(floor: Floor, row: Int, column: Int, letter: u8) -> Bool {
@@ -34,15 +34,19 @@ spec fn is_through(floor: Floor, word: Str, row: Int, column: Int) -> Bool {
   }
 }
 
+spec fn cell_left(floor: Floor, words: [Word], row: Int, column: Int) -> Cell? {
+  if any word in words { is_through(floor, word, row, column) } {
+    :empty
+  } else {
+    floor.rows.get(row)?.get(column)
+  }
+}
+
 // `after` is `before` without the tiles of these words, and with everything else where it was.
 pub spec fn is_cleared(before: Floor, words: [Word], after: Floor) -> Bool {
   every row in 0..side {
     every column in 0..side {
-      if any word in words { is_through(before, word, row, column) } {
-        after.rows[row][column] is :empty
-      } else {
-        after.rows[row][column] == before.rows[row][column]
-      }
+      after.rows[row][column] == cell_left(before, words, row, column)
     }
   }
 }
@@ -103,10 +107,26 @@ pub fn cleared(floor: Floor, words: [Word]) -> Floor {
     }
   }
 
-  Floor {
-    rows: arrays.filled_by(row => arrays.filled_by(column => {
-      square = Square { row, column }
-      if words.any(word => reads_through(floor, word, square)) { :empty } else { floor.at(square) }
-    })),
+  var after = floor
+  for row in 0..side {
+    invariant every done in 0..row {
+      every column in 0..side {
+        after.rows[done][column] == cell_left(floor, words, done, column)
+      }
+    }
+
+    var cells = floor.rows[row]
+    for column in 0..side {
+      invariant every done in 0..column { cells[done] == cell_left(floor, words, row, done) }
+      invariant every later in column..side { cells[later] == floor.rows[row][later] }
+
+      if words.any(word => reads_through(floor, word, Square { row, column })) {
+        cells[column] = :empty
+      }
+    }
+
+    after.rows[row] = cells
   }
+
+  after
 }
