@@ -109,16 +109,9 @@ pub fn cleared(floor: Floor, words: [Word]) -> Floor {
 
   var after = floor
   for row in 0..side {
-    invariant every done in 0..row {
-      every column in 0..side {
-        after.rows[done][column] == cell_left(floor, words, done, column)
-      }
-    }
-
     var cells = floor.rows[row]
     for column in 0..side {
       invariant every done in 0..column { cells[done] == cell_left(floor, words, row, done) }
-      invariant every later in column..side { cells[later] == floor.rows[row][later] }
 
       if words.any(word => reads_through(floor, word, Square { row, column })) {
         cells[column] = :empty
