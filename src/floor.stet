@@ -1,5 +1,7 @@
 // The temple floor, and what a tilt does to it.
-import ./lane { Cell, Letter, has_slid }
+part proofs/floor
+
+import ./lane { Cell, Letter, has_slid, is_tile, sliding_keeps_tiles, tiles_in }
 
 pub const side = 7
 
@@ -38,9 +40,47 @@ fn Floor.put_lane(edit self, direction: Direction, index: Index, cells: [Cell]) 
   for step, cell in cells { @put(square_in_lane(direction, index, step), cell) }
 }
 
+// From top to bottom.
+spec fn Floor.column(self, column: Index) -> [Cell] { @rows.map(cells => cells[column]) }
+
+// Row 0 is at the top, and column 0 on the left.
+pub spec fn has_tilted(before: Floor, direction: Direction, after: Floor) -> Bool {
+  every i in 0..side {
+    match direction {
+      :left => has_slid(before.rows[i], after.rows[i])
+      :right => has_slid(before.rows[i].reversed(), after.rows[i].reversed())
+      :up => has_slid(before.column(i), after.column(i))
+      :down => has_slid(before.column(i).reversed(), after.column(i).reversed())
+    }
+  }
+}
+
+// A loose tile here has a wall, a pillar or another tile beside it, on the side that's named.
+spec fn is_at_rest(floor: Floor, direction: Direction, row: Index, column: Index) -> Bool {
+  floor.rows[row][column] is not :loose(_) or match direction {
+    :left => column == 0 or floor.rows[row][column - 1] is not :empty
+    :right => column == side - 1 or floor.rows[row][column + 1] is not :empty
+    :up => row == 0 or floor.rows[row - 1][column] is not :empty
+    :down => row == side - 1 or floor.rows[row + 1][column] is not :empty
+  }
+}
+
 pub fn Floor.tilted(self, direction: Direction) -> Floor {
   claim every index in 0..side {
     has_slid(@lane(direction, index), result.lane(direction, index))
+  }
+
+  claim has_tilted(self, direction, result) by {
+    lanes_are_rows_and_columns(self)
+    lanes_are_rows_and_columns(result)
+  }
+
+  claim every square: Square { is_at_rest(result, direction, square.row, square.column) } by {
+    tile_comes_to_rest(self, direction, result, square.row, square.column)
+  }
+
+  claim every letter: Letter { result.tile_count(letter) == @tile_count(letter) } by {
+    keeps_tiles(self, direction, result, letter)
   }
 
   var after = Floor {}
@@ -57,5 +97,5 @@ pub fn Floor.letters(self) -> List<Letter> {
 }
 
 pub spec fn Floor.tile_count(self, letter: u8) -> Int {
-  @rows.sum(cells => cells.count(cell => cell is :loose(held) | :wedged(held) and held == letter))
+  @rows.sum(cells => tiles_in(cells, letter))
 }

@@ -15,6 +15,12 @@ spec fn is_fixed(cell: Cell) -> Bool { cell is :pillar | :wedged(_) }
 // The tiles and pillars in order, without the gaps between them.
 spec fn pieces(lane: [Cell]) -> [Cell] { lane.filter(cell => cell is not :empty) }
 
+pub spec fn is_tile(cell: Cell, letter: u8) -> Bool {
+  cell is :loose(held) | :wedged(held) and held == letter
+}
+
+pub spec fn tiles_in(lane: [Cell], letter: u8) -> Int { lane.count(cell => is_tile(cell, letter)) }
+
 // All that it means for a lane to have slid toward its start.
 pub spec fn has_slid(before: [Cell], after: [Cell]) -> Bool {
   after.size == before.size
@@ -54,4 +60,19 @@ pub fn slid(lane: [Cell]) -> List<Cell> {
 
   after.grow_to(lane.size, :empty)
   after
+}
+
+// A lane has the same tiles after it has slid toward either end.
+pub proof fn sliding_keeps_tiles(before: [Cell], after: [Cell], letter: u8) {
+  require has_slid(before, after) or has_slid(before.reversed(), after.reversed())
+  claim tiles_in(after, letter) == tiles_in(before, letter)
+
+  gaps_hold_no_tiles(before, letter)
+  gaps_hold_no_tiles(after, letter)
+  gaps_hold_no_tiles(before.reversed(), letter)
+  gaps_hold_no_tiles(after.reversed(), letter)
+}
+
+proof fn gaps_hold_no_tiles(lane: [Cell], letter: u8) {
+  claim tiles_in(pieces(lane), letter) == tiles_in(lane, letter)
 }
