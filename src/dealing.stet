@@ -4,11 +4,15 @@ import ./lane { Letter }
 import ./reading { is_on }
 import ./word { Word }
 
+// How many of the tiles that are still in the match have this letter.
+pub spec fn supply(letter: u8, bag: [Letter], floor: Floor) -> Int {
+  bag.count(each => each == letter) + floor.tile_count(letter)
+}
+
 // Between them, the bag and the floor have each letter as often as the word does.
 pub spec fn is_supplied(word: Str, bag: [Letter], floor: Floor) -> Bool {
   every letter in word.bytes {
-    word.bytes.count(each => each == letter)
-      <= bag.count(each => each == letter) + floor.tile_count(letter)
+    word.bytes.count(each => each == letter) <= supply(letter, bag, floor)
   }
 }
 

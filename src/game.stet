@@ -1,5 +1,5 @@
 // One match: its players, their secret targets, and what each of them may see.
-import ./dealing { is_supplied }
+import ./dealing { is_supplied, supply }
 import ./floor { Floor, side }
 import ./lane { Letter, has_slid }
 import ./move { Move, Refusal, is_legal }
@@ -116,6 +116,13 @@ pub fn Game.play(edit self, name: Str, move: Move) -> Report fails Refusal {
     every letter: Letter {
       @bag.count(each => each == letter)
         == before.bag.count(each => each == letter) - Int(move.action == :drop(letter))
+    }
+  }
+
+  // Until words are cleared, no tile has been lost or has come from nowhere.
+  claim if succeeds {
+    every letter: Letter {
+      supply(letter, @bag, result.tilted) == supply(letter, before.bag, before.floor)
     }
   }
 

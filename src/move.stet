@@ -28,6 +28,12 @@ pub fn Move.placed(self, floor: Floor, bag: [Letter]) -> Floor fails Refusal {
     every other: Square { other == @square or result.at(other) == floor.at(other) }
   }
 
+  claim if succeeds {
+    every letter: Letter {
+      result.tile_count(letter) == floor.tile_count(letter) + Int(@action == :drop(letter))
+    }
+  }
+
   cell = match @action {
     :drop(letter) => {
       if not bag.has(letter) { fail Refusal.not_in_bag }
