@@ -26,12 +26,23 @@ pub fn can_spell(word: Word, bag: [Letter], floor: Floor) -> Bool {
   })
 }
 
-// Takes the first of the deck's words that's nearest to `size` letters, among those that the tiles
-// can spell. A word that's already on the floor is passed over, since it would be a gift.
+// A word that's already on the floor is passed over, since it would be a gift.
+pub spec fn is_dealable(word: Str, bag: [Letter], floor: Floor) -> Bool {
+  is_supplied(word, bag, floor) and not is_on(floor, word)
+}
+
+// Takes the first of the deck's words that's nearest to `size` letters, among the dealable ones.
 pub fn draw(edit deck: List<Word>, size: Int, bag: [Letter], floor: Floor) -> Word? {
-  claim if result is some(word) { is_supplied(word, bag, floor) and not is_on(floor, word) }
-  claim (result is none)
-    == every word in old deck { not is_supplied(word, bag, floor) or is_on(floor, word) }
+  claim if result is some(word) { (old deck).has(word) and is_dealable(word, bag, floor) }
+  claim (result is none) == every word in old deck { not is_dealable(word, bag, floor) }
+  claim if result is some(drawn) {
+    every word in old deck {
+      if is_dealable(word, bag, floor) { (drawn.size - size).abs() <= (word.size - size).abs() }
+    }
+  }
+
+  // The word leaves the deck, even if it was there twice, and no other does.
+  claim every word: Word { deck.has(word) == ((old deck).has(word) and result != word) }
 
   dealable = deck.filter(word => can_spell(word, bag, floor) and not reading.reads(floor, word))
   drawn = try dealable.min_by(word => (word.size - size).abs())

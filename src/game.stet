@@ -1,5 +1,5 @@
 // One match: its players, their secret targets, and what each of them may see.
-import ./dealing { is_supplied, supply }
+import ./dealing { is_dealable, is_supplied, supply }
 import ./floor { Floor, side }
 import ./lane { Letter, has_slid }
 import ./move { Move, Refusal, is_legal }
@@ -27,20 +27,69 @@ pub type Game {
   claim every player in @players {
     every word in player.targets { is_supplied(word, @bag, @floor) }
   }
+  // No word is held twice, or is held while it's still in the deck.
+  claim every word: Word { copies(word, @players, @deck) <= 1 }
+  // Nothing goes back in the deck, so a word that has been dealt can't be dealt again.
+  claim every method {
+    every word in @deck { (old @deck).has(word) }
+  }
+
+spec fn copies(word: Word, players: [Player], deck: [Word]) -> Int {
+  players.sum(player => player.targets.count_of(word)) + Int(deck.has(word))
+}
+
+proof fn held_words_have_left_the_deck(game: Game) {
+  claim every player in game.players {
+    every word in player.targets { not game.deck.has(word) }
+  }
+}
+
+// The hand has `size` targets, or fewer if the deck has nothing left that could be dealt.
+spec fn is_filled(hand: [Word], size: Int, deck: [Word], bag: [Letter], floor: Floor) -> Bool {
+  hand.size == size
+    or (hand.size < size and every word in deck { not is_dealable(word, bag, floor) })
+}
 
 pub fn Game.new(names: [Text], take setup: Setup) -> Game {
   require min_players <= names.size <= max_players
+  claim result.floor == setup.floor and result.bag == setup.bag
+  claim result.turn == 0 and result.round == 1 and result.names() == names
+  claim every player in result.players {
+    player.score == 0
+      and is_filled(player.targets, hand_sizes.size, result.deck, result.bag, result.floor)
+      and every word in player.targets { setup.deck.has(word) and not is_on(result.floor, word) }
+  }
 
   Setup { floor, bag, deck: shuffled } = take setup
   var deck = shuffled, players = names.map(name => Player { name })
-  for size in hand_sizes {
-    for edit player in players {
+  for dealt, size in hand_sizes {
+    invariant every word: Word { copies(word, players, deck) <= 1 }
+    invariant every player in players { is_filled(player.targets, dealt, deck, bag, floor) }
+    invariant every word in deck { (old setup).deck.has(word) }
+    invariant every player in players {
+      every word in player.targets { (old setup).deck.has(word) and not is_on(floor, word) }
+    }
+
+    for seat, edit player in players {
+      invariant every word: Word { copies(word, players, deck) <= 1 }
+      invariant every word in deck { (old setup).deck.has(word) }
+      invariant every each in players {
+        every word in each.targets { (old setup).deck.has(word) and not is_on(floor, word) }
+      }
+
+      invariant every i, each in players {
+        is_filled(each.targets, dealt + Int(i < seat), deck, bag, floor)
+      }
+
       if dealing.draw(edit deck, size, bag, floor) is some(word) { player.targets.push(word) }
     }
   }
 
   Game { floor, bag, deck, players }
 }
+
+// The players, in the order of play.
+pub spec fn Game.names(self) -> [Text] { @players.map(player => player.name) }
 
 pub type Ending = last_player | last_round | no_targets | empty_bag | full_floor
 
@@ -82,13 +131,33 @@ fn renewed(
   bag: [Letter],
   floor: Floor,
 ) -> List<Word> {
+  proved require every word in targets { not deck.has(word) }
   claim every word in result { is_supplied(word, bag, floor) }
   claim every word in targets {
-    claimed.has(word) or not is_supplied(word, bag, floor) or result.has(word)
+    result.has(word) == (not claimed.has(word) and is_supplied(word, bag, floor))
+  }
+
+  claim every word in result {
+    (targets.has(word) and not claimed.has(word))
+      or ((old deck).has(word) and not is_on(floor, word))
+  }
+
+  claim is_filled(result, targets.size, deck, bag, floor)
+  claim every word in deck { (old deck).has(word) }
+  claim every word: Word {
+    result.count_of(word) + Int(deck.has(word))
+      <= targets.count_of(word) + Int((old deck).has(word))
   }
 
   var kept = List<Word>()
-  for word in targets {
+  for at, word in targets {
+    invariant every each: Word {
+      kept.count_of(each) + Int(deck.has(each))
+        <= targets[..at].count_of(each) + Int((old deck).has(each))
+    }
+
+    invariant is_filled(kept, at, deck, bag, floor)
+
     if not claimed.has(word) and dealing.can_spell(word, bag, floor) {
       kept.push(word)
     } else if dealing.draw(edit deck, word.size, bag, floor) is some(drawn) {
@@ -141,6 +210,32 @@ pub fn Game.play(edit self, name: Str, move: Move) -> Report fails Refusal {
     is_cleared(result.tilted, result.claimed.flat_map(words => words), @floor)
   }
 
+  // A target stays in its hand unless it scored or can't be spelled any more, and then it goes.
+  claim if succeeds {
+    every seat, player in before.players {
+      every word in player.targets {
+        @players[seat].targets.has(word)
+          == (not is_on(result.tilted, word) and is_supplied(word, @bag, @floor))
+      }
+    }
+  }
+
+  // A new target comes from the deck, so nobody has held it, and it isn't on the floor already.
+  claim if succeeds {
+    every seat, player in before.players {
+      every word in @players[seat].targets {
+        player.targets.has(word) or (before.deck.has(word) and not is_on(@floor, word))
+      }
+    }
+  }
+
+  claim if succeeds {
+    every seat, player in before.players {
+      is_filled(@players[seat].targets, player.targets.size, @deck, @bag, @floor)
+    }
+  }
+
+  proof held_words_have_left_the_deck(self)
   if @ending() is not none { fail Refusal.match_over }
   if @players[@turn].name != name { fail Refusal.not_your_turn }
   tilted = move.placed(@floor, @bag).tilted(move.direction)
@@ -149,8 +244,14 @@ pub fn Game.play(edit self, name: Str, move: Move) -> Report fails Refusal {
   }
 
   claimed = @players.map(player => player.targets.filter(word => reading.reads(tilted, word)))
+  prove every seat, player in @players {
+    every word in player.targets { claimed[seat].has(word) == is_on(tilted, word) }
+  }
+
   @floor = reading.cleared(tilted, claimed.flat_map(words => words))
   for seat, edit player in @players {
+    invariant every word: Word { copies(word, @players, @deck) <= 1 }
+
     player.score += claimed[seat].sum(word => points(word))
     player.targets = renewed(player.targets, claimed[seat], edit @deck, @bag, @floor)
   }

@@ -77,6 +77,15 @@ test "a target that's claimed, or that can't be spelled any more, is replaced" {
   expect game.view("bob").targets == ["DOG", "EGO"]
 }
 
+test "a word that the deck has twice is dealt once, and a hand shrinks if there's no other" {
+  setup = Setup { floor: sketch("CA"), bag: letters("ACDGOTT"), deck: words_in("CAT CAT DOG CAT") }
+  var game = Game(["ann", "bob"], setup)
+  expect game.view("ann").targets == ["CAT"] and game.view("bob").targets == ["DOG"]
+
+  _ = game.play("ann", dropping('T', "c1", :left))
+  expect game.view("ann").targets == [] and game.view("bob").targets == ["DOG"]
+}
+
 test "players take turns, and a refused move changes nothing" {
   var game = game_with("#", "ACDGOT", ["CAT", "DOG"])
   start = copy game
