@@ -91,10 +91,37 @@ pub fn Game.new(names: [Text], take setup: Setup) -> Game {
 // The players, in the order of play.
 pub spec fn Game.names(self) -> [Text] { @players.map(player => player.name) }
 
+// How many turns the player in this seat has had.
+spec fn Game.turns_had(self, seat: Int) -> Int { @round - 1 + Int(seat < @turn) }
+
 pub type Ending = last_player | last_round | no_targets | empty_bag | full_floor
+
+spec fn Game.has_reason(self, ending: Ending) -> Bool {
+  match ending {
+    :last_player => @players.size == 1
+    :last_round => @round > last_round
+    :no_targets => any player in @players { player.targets.size == 0 }
+    :empty_bag => @bag.size == 0
+    :full_floor => every cells in @floor.rows {
+      every cell in cells { cell is not :empty }
+    }
+  }
+}
 
 // Why the match is over, if it is.
 pub fn Game.ending(self) -> Ending? {
+  claim match result {
+    some(ending) => @has_reason(ending)
+    none => every ending: Ending { not @has_reason(ending) }
+  }
+
+  // The rounds never run out before everyone has had all their turns, and nobody gets an extra one.
+  claim if result is some(:last_round) {
+    every seat in 0..@players.size { @turns_had(seat) >= last_round }
+  }
+
+  claim if result is none { @turns_had(@turn) < last_round }
+
   // While it's on, the player whose turn it is can drop a tile, and has a word to aim for.
   claim if result is none {
     not @bag.is_empty() and not @players[@turn].targets.is_empty() and any row in 0..side {
@@ -176,6 +203,12 @@ pub fn Game.play(edit self, name: Str, move: Move) -> Report fails Refusal {
       and is_legal(move, before.floor, before.bag))
   claim if fails { identical(self, before) }
   claim if succeeds { @turn == (before.turn + 1) % before.players.size }
+  claim if succeeds {
+    every seat in 0..before.players.size {
+      @turns_had(seat) == before.turns_had(seat) + Int(seat == before.turn)
+    }
+  }
+
   claim if succeeds {
     result.tilted == move.placed(before.floor, before.bag).tilted(move.direction)
   }
@@ -272,6 +305,14 @@ pub fn Game.leave(edit self, name: Str) {
       if gone == before.turn { (gone + 1) % before.players.size } else { before.turn }
     ]
 
+  claim @floor == before.floor and @bag == before.bag and @deck == before.deck
+  claim @round == before.round + Int(gone == before.turn and gone == before.players.size - 1)
+
+  // Nobody gains or loses a turn because someone else left.
+  claim every seat in 0..@players.size {
+    @turns_had(seat) == before.turns_had(if seat < gone { seat } else { seat + 1 })
+  }
+
   seat = @seat_of(name)
   _ = @players.remove(seat)
   if seat < @turn { @turn -= 1 }
@@ -295,7 +336,23 @@ pub data View {
 
 // The players with the highest score, who share the win if they tie.
 pub fn winners(standings: [Standing]) -> List<Text> {
+  claim every name: Text {
+    result.has(name) == any each in standings {
+      each.name == name and not any other in standings { other.score > each.score }
+    }
+  }
+
+  claim result.is_empty() == standings.is_empty() by { someone_leads(standings) }
+
   standings.filter(each => standings.all(other => other.score <= each.score)).map(each => each.name)
+}
+
+proof fn someone_leads(standings: [Standing]) {
+  claim standings.size == 0 or any each in standings {
+    every other in standings { other.score <= each.score }
+  }
+
+  if standings.size > 0 { someone_leads(standings[1..]) }
 }
 
 fn Game.seat_of(self, name: Str) -> Int {

@@ -136,6 +136,23 @@ test "play goes on in order when a player leaves" {
   expect game.ending() == :last_player
 }
 
+test "the last round ends when its last player leaves instead of moving" {
+  var game = game_with("", "ACDGOT", ["CAT", "DOG", "COD"])
+  game.round = last_round
+  game.turn = 2
+  expect game.ending() is none
+  game.leave("cy")
+  expect game.ending() == :last_round
+}
+
+test points {
+  "CAT"     => 3
+  "LAMB"    => 6
+  "STONE"   => 10
+  "TEMPLE"  => 15
+  "PILLARS" => 21
+}
+
 test "players who tie share the win" {
   standings = List.filled_by(3, seat => Standing { name: names[seat], score: [5, 3, 5][seat] })
   expect winners(standings) == ["ann", "cy"]
