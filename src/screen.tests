@@ -1,3 +1,4 @@
+import ./onlooker
 import ./sketch { letters, sketch, square }
 
 const standings: List<Standing> = [
@@ -32,6 +33,18 @@ expect draw_view(sample_view(), "ann") == """
   Your targets: CAT (3)  LAMB (6)
   Waiting for bob.
   """
+
+type Seat = Int where 0 <= it <= 1
+
+test "a player can read their whole view back from its screen" (
+  shown: Floor,
+  bag: List<Letter>,
+  turn: Seat,
+  round: u8,
+) {
+  view = View { ..sample_view(), floor: shown, bag: bag.sorted(), turn, round }
+  expect onlooker.read_view(draw_view(view, "ann")) == view
+}
 
 test "a move shows the words that it claims, and whose they were" {
   move = Move { action: :drop('T'), square: square("g1"), direction: :left }
