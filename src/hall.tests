@@ -1,3 +1,5 @@
+import ./bot
+import ./onlooker { read_view, words_in }
 import ./sketch { letters, sketch }
 
 const word_file: [u8] = embed "../words.txt"
@@ -98,4 +100,129 @@ test "trying a move shows only your own words, tells nobody else, and changes no
   }
 
   expect hall.game_of("ann") == start
+}
+
+// Words of just As and Bs score often, and those with a rare letter are lost when it runs out.
+fn busy_words() -> List<Text> {
+  threes = "AAA AAB ABA ABB BAA BAB BBA BBB".words().list()
+  rare = "CDEFGHIJ".char_list().flat_map(c => ["{c}AB", "A{c}B", "AB{c}", "{c}ABA", "BA{c}AB"])
+  threes.flat_map(word => [Text(word), "{word}A", "{word}B"]) + rare
+}
+
+const busy_list = WordList.parse(busy_words().join("\n"))
+
+const crowd: List<Name> = ["ann", "bob", "cy", "di", "ed", "flo"]
+
+// As on the server, a mistake drops whatever the command did, and its advice is sent instead.
+fn Hall.run(edit self, name: Str, order: Command) {
+  var tx = Tx.for_test(), draft = copy self
+  draft.obey(edit tx, name, order, busy_list) catch mistake {
+    @tell(edit tx, name, mistake.advice)
+    return
+  }
+
+  self = draft
+}
+
+// What `look` shows the guest, if they're in a match.
+fn Hall.look(edit self, name: Str) -> Text? {
+  @run(name, :look)
+  seen = @hear(name)
+  if seen.contains("Your targets") { seen } else { none }
+}
+
+fn targets_on(seen: Text?) -> List<word.Word> { read_view(seen else return []).targets }
+
+fn some_order(seen: Text?, edit rng: random.Rng) -> Command {
+  other_orders: List<Command> = [:join("temple"), :join("crypt"), :start, :rooms, :leave]
+  view = read_view(seen else return other_orders[rng.below(other_orders.size)])
+  move = bot.choose(view, edit rng, 8)
+  match rng.below(40) {
+    0 => other_orders[rng.below(other_orders.size)]
+    1..=4 => :preview(move)
+    5..=8 => :play(Move { ..move, action: :wedge })
+    else => :play(move)
+  }
+}
+
+fn Hall.expect_rooms_in_order(self) {
+  for name in crowd {
+    rooms = @rooms.keys_where((_, room) => room.members.has(name))
+    expect rooms.size <= 1 and rooms.first() == @guests.at(name).room
+  }
+
+  expect not @rooms.any((_, room) => room.members.is_empty())
+}
+
+// Has the crowd act at random. Returns how many targets scored, and how many were lost.
+fn watch_crowd(seed: Int, steps: Int) -> (Int, Int) {
+  var hall = Hall {}, tx = Tx.for_test(), rng = random.new(seed), scored = 0, lost = 0
+  for name in crowd {
+    hall.enter(name, ["temple", "crypt"][rng.below(2)]) catch _ {}
+  }
+
+  for name in crowd { _ = hall.hear(name) }
+
+  var screens = List.filled<Text?>(crowd.size, none)
+  for _ in 0..steps {
+    actor = rng.below(crowd.size)
+    rooms_before = crowd.map(name => copy hall.guests.at(name).room)
+    if rng.below(100) == 0 {
+      hall.depart(edit tx, crowd[actor])
+      expect hall.arrive(edit tx, crowd[actor])
+    } else {
+      hall.run(crowd[actor], some_order(screens[actor], edit rng))
+    }
+
+    hall.expect_rooms_in_order()
+    actor_room = rooms_before[actor] else hall.guests.at(crowd[actor]).room
+    hands_before = screens.map(seen => targets_on(seen))
+    for guest, name in crowd {
+      heard = hall.hear(name)
+      if guest != actor and (actor_room is none or rooms_before[guest] != actor_room) {
+        expect heard == ""
+      }
+
+      // Nobody is left with a screen that's out of date, or is sent somebody else's.
+      seen = hall.look(name)
+      if seen is some(drawn) and seen != screens[guest] { expect heard.ends_with(drawn) }
+      hand = targets_on(seen)
+      for line in heard.lines() {
+        match line.words().list() {
+          [holder, "claims", word, ..] => {
+            expect hands_before[
+              crowd.find_where(each => each == holder) else panic("no such guest")
+            ].has(word)
+            if holder == name { scored += 1 }
+          }
+          ["The", "tiles", "can't", "spell", word, "any", ..] => {
+            expect hands_before[guest].has(word) and not hand.has(word)
+            lost += 1
+          }
+          ["Your", "turn:", ..] => expect line.starts_with("Your turn: drop LETTER SQUARE TILT")
+          else => expect words_in(line).all(word => hand.has(word))
+        }
+      }
+
+      // No target goes without its holder being told why.
+      if seen is not none {
+        for word in hands_before[guest].filter(word => not hand.has(word)) {
+          expect heard.contains("{name} claims {word} ") != heard.contains("can't spell {word} ")
+        }
+      }
+
+      screens[guest] = seen
+    }
+  }
+
+  (scored, lost)
+}
+
+test "whatever a crowd does, each hears only of their own room and their own targets" (seed: u32) {
+  _ = watch_crowd(seed, 100)
+}
+
+test "a crowd that plays for long both scores targets and loses them" {
+  (scored, lost) = watch_crowd(1, 3000)
+  expect scored >= 20 and lost >= 3
 }
