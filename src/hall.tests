@@ -226,3 +226,37 @@ test "a crowd that plays for long both scores targets and loses them" {
   (scored, lost) = watch_crowd(1, 3000)
   expect scored >= 20 and lost >= 3
 }
+
+// ann and cy hold the same targets in every such match, and bob holds these four.
+fn hall_where_bob_holds(targets: Str) -> Hall {
+  var hall = Hall {}, tx = Tx.for_test()
+  for name in ["ann", "bob", "cy"] { hall.enter(name, "temple") }
+  hands = ["AAA ABC ABAB DDDDD", targets, "BBB BAC BABA EEEEE"].map(hand => words_in(hand))
+  deck = List.filled_by(12, i => hands[i % 3][i / 3])
+  bag = letters("{"A".repeat(20)}{"B".repeat(20)}DDDDDEEEEEFFFFFFF")
+  hall.start(edit tx, "ann", Setup { floor: sketch(".A.B.C .#"), bag, deck })
+  hall
+}
+
+test "until bob scores, the others are sent the same text whatever he holds" (seed: u32) {
+  // In the first, bob loses a target as soon as ann or cy scores with the only C.
+  var halls = [
+    hall_where_bob_holds("FAC FAF FABF FFFFF"),
+    hall_where_bob_holds("FBF ABA FDFD FAFAF"),
+  ]
+  var rng = random.new(seed)
+  for _ in 0..150 {
+    heard = List.filled_by(2, i => crowd[..3].map(name => halls[i].hear(name)))
+    all_heard = heard.flat_map(texts => texts).join("")
+    if all_heard.contains("bob claims") { break }
+    expect heard[0][0] == heard[1][0] and heard[0][2] == heard[1][2]
+
+    // Each hall would lay out a different second match.
+    if all_heard.contains("another match") { break }
+    actor = crowd[rng.below(3)]
+    seen = halls[0].look(actor)
+    expect halls[1].look(actor) == seen or actor == "bob"
+    order = some_order(seen, edit rng)
+    for edit hall in halls { hall.run(actor, order) }
+  }
+}
