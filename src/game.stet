@@ -195,12 +195,13 @@ fn renewed(
   kept
 }
 
+pub spec fn Game.accepts(self, name: Str, move: Move) -> Bool {
+  @ending() is none and @players[@turn].name == name and is_legal(move, @floor, @bag)
+}
+
 pub fn Game.play(edit self, name: Str, move: Move) -> Report fails Refusal {
   spec before = old self
-  claim succeeds
-    == (before.ending() is none
-      and before.players[before.turn].name == name
-      and is_legal(move, before.floor, before.bag))
+  claim succeeds == before.accepts(name, move)
   claim if fails { identical(self, before) }
   claim if succeeds { @turn == (before.turn + 1) % before.players.size }
   claim if succeeds {
@@ -297,6 +298,7 @@ pub fn Game.play(edit self, name: Str, move: Move) -> Report fails Refusal {
 // The player gives up their score and their targets. If it was their turn, it's the next player's.
 pub fn Game.leave(edit self, name: Str) {
   require @players.size >= min_players
+  proved require @players.size >= min_players and @names().has(name)
   spec before = old self
   spec gone = before.seat_of(name)
   claim @players == before.players[..gone] + before.players[gone + 1..]
@@ -356,12 +358,17 @@ proof fn someone_leads(standings: [Standing]) {
 }
 
 fn Game.seat_of(self, name: Str) -> Int {
+  proved require @names().has(name)
+  claim never panics
   claim @players[result].name == name
 
   @players.find_where(player => player.name == name) else panic("only a player has a seat")
 }
 
 pub fn Game.view(self, name: Str) -> View {
+  proved require @names().has(name)
+  claim never panics
+
   View {
     floor: @floor,
     bag: @bag,

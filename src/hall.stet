@@ -1,19 +1,16 @@
 // The state that all connections share: who is here, and what they have yet to be sent.
-part rooms, matches
-
 import random
 import shared_state { SharedState, Table, Tx, Visitor }
 import tasks
 import ./command { Command, Mistake }
-import ./game { Game, View, max_players, min_players }
-import ./move { Move, Refusal }
+import ./game { min_players }
 import ./name { Name }
-import ./reading
-import ./screen
+import ./room { Message, Room }
 import ./setup { Setup }
 import ./word { WordList }
 
 const max_outbox_size = 64 << 10  // A guest who falls further behind than this is disconnected.
+const max_rooms_listed = 20
 const output_added = tasks.Notify.new()
 
 // What a guest has yet to be sent. If `is_last` is set, their connection ends after that.
@@ -77,8 +74,69 @@ pub fn Hall.obey(edit self, edit tx: Tx, name: Str, order: Command, words: WordL
       var rng = random.new(Random.bytes(8).load_le64(0))
       @start(edit tx, name, Setup.random(words, edit rng))
     }
-    :look => @tell(edit tx, name, screen.draw_view(@game_of(name).view(name), name))
-    :play(move) => @play(edit tx, name, move)
-    :preview(move) => @tell(edit tx, name, preview(@game_of(name).view(name), move))
+    :look => @tell(edit tx, name, @rooms.at(@room_of(name)).look(name))
+    :play(move) => {
+      messages = @rooms.at_to_edit(@room_of(name)).play(name, move)
+      @deliver(edit tx, messages)
+    }
+    :preview(move) => @tell(edit tx, name, @rooms.at(@room_of(name)).preview(name, move))
   }
+}
+
+fn Hall.room_of(self, name: Str) -> Text {
+  @guests.at(name).room else fail Mistake { advice: "You aren't in a room. Type join." }
+}
+
+fn Hall.tell_room(edit self, edit tx: Tx, room_name: Str, lines: Str) {
+  for member in copy @rooms.at(room_name).members { @tell(edit tx, member, lines) }
+}
+
+fn Hall.deliver(edit self, edit tx: Tx, messages: [Message]) {
+  for message in messages { @tell(edit tx, message.to, message.text) }
+}
+
+fn Hall.room_list(self) -> Text {
+  open = @rooms.keys_where((_, room) => room.has_free_seat()).sorted()
+  if open.is_empty() {
+    return "No room is waiting for players. Type join to open one."
+  }
+
+  var lines =
+    open.first_items(max_rooms_listed).map(name => "{name}: {@rooms.at(name).members.join(", ")}")
+  if open.size > max_rooms_listed { lines.push("and {open.size - max_rooms_listed} more") }
+  lines.join("\n")
+}
+
+fn Hall.join(edit self, edit tx: Tx, name: Str, room_name: Name) {
+  if @guests.at(name).room is some(current) {
+    fail Mistake { advice: "You're in {current} already. Type leave first." }
+  }
+
+  edit room = @rooms.get_or_insert(room_name, Room())
+  room.join(name)
+  hint = if room.members.size < min_players {
+    "Waiting for players."
+  } else {
+    "Type start to play."
+  }
+
+  news = "{name} joins {room_name}. Here: {room.members.join(", ")}. {hint}"
+  @guests.at_to_edit(name).room = room_name
+  @tell_room(edit tx, room_name, news)
+}
+
+fn Hall.leave(edit self, edit tx: Tx, name: Str, room_name: Str) {
+  @tell_room(edit tx, room_name, "{name} leaves {room_name}.")
+  @guests.at_to_edit(name).room = none
+  edit room = @rooms.at_to_edit(room_name)
+  messages = room.leave(name)
+  if room.members.is_empty() { @rooms.remove(room_name) }
+  @deliver(edit tx, messages)
+}
+
+fn Hall.start(edit self, edit tx: Tx, name: Str, take setup: Setup) {
+  room_name = @room_of(name)
+  messages = @rooms.at_to_edit(room_name).start(setup)
+  @tell_room(edit tx, room_name, "{name} starts the match.")
+  @deliver(edit tx, messages)
 }

@@ -1,6 +1,7 @@
 import ./bot
 import ./onlooker { read_view, words_in }
 import ./sketch { letters, sketch }
+import ./move { Move }
 
 const word_file: [u8] = embed "../words.txt"
 const word_list = WordList.parse(word_file)
@@ -85,7 +86,7 @@ test "a move that's refused says why" {
 test "trying a move shows only your own words, tells nobody else, and changes nothing" {
   var hall = hall_with_match()
   for name in ["ann", "bob"] { _ = hall.hear(name) }
-  start = copy hall.game_of("ann")
+  start = copy hall.rooms.at("temple")
 
   hall.type_line("ann", "try drop t g1 left")
   ann = hall.hear("ann")
@@ -99,7 +100,7 @@ test "trying a move shows only your own words, tells nobody else, and changes no
     advice: "There's no loose tile on that square.",
   }
 
-  expect hall.game_of("ann") == start
+  expect hall.rooms.at("temple") == start
 }
 
 // Words of just As and Bs score often, and those with a rare letter are lost when it runs out.

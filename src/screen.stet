@@ -68,6 +68,8 @@ pub fn draw_view(view: View, name: Str) -> Text {
 
 // Says what the move was. If it claimed words, this shows them before their tiles are removed.
 pub fn draw_move(mover: Str, move: Move, report: Report, standings: [Standing]) -> Text {
+  proved require report.claimed.size == standings.size
+
   square = "{Char(u8('a' + move.square.column))}{move.square.row + 1}"
   action = match move.action {
     :drop(letter) => "drops {Char(letter)} on {square}"
@@ -84,6 +86,20 @@ pub fn draw_move(mover: Str, move: Move, report: Report, standings: [Standing]) 
   }
 
   lines.join("\n")
+}
+
+// A whole line for each of the player's targets that went without scoring.
+pub fn draw_losses(before: View, claimed: [Word], after: View) -> Text {
+  lost = before.targets.filter(word => not after.targets.has(word) and not claimed.has(word))
+  lost
+    .map(word => "The tiles can't spell {word} any more, so it's no longer your target.\n")
+    .join("")
+}
+
+pub fn draw_preview(tilted: Floor, targets: [Word]) -> Text {
+  claimed = targets.filter(word => reading.reads(tilted, word))
+  outcome = if claimed.is_empty() { "none of your targets" } else { claimed.join(" and ") }
+  "{draw_floor(tilted, claimed)}\nThat would make {outcome}. Nothing has moved."
 }
 
 pub fn draw_result(view: View, ending: game.Ending) -> Text {

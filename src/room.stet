@@ -1,0 +1,142 @@
+// One room: who is in it, their match, and what each of them is told of it.
+import ./command { Mistake }
+import ./game { Game, Report, View, max_players, min_players }
+import ./move { Move, Refusal }
+import ./screen
+import ./setup { Setup }
+
+// The match is private, so nothing about it leaves a room except as these methods' text.
+pub type Room { pub readonly members: List<Text> = [], game: Game? = none }
+  claim can_sit_together(@members)
+  // A match's players are the members, in the same order, and a match that's over is put away.
+  claim if @game is some(current) { current.names() == @members and current.ending() is none }
+
+spec fn can_sit_together(names: [Text]) -> Bool {
+  names.size <= max_players and names.all_distinct(name => name)
+}
+
+pub data Message { to: Text, text: Text }
+
+// One message for each of these names, and none for anyone else.
+spec fn is_for_each(messages: [Message], names: [Text]) -> Bool {
+  messages.map(message => message.to) == names
+}
+
+pub fn Room.new() -> Room { Room {} }
+
+pub fn Room.has_free_seat(self) -> Bool { @game is none and @members.size < max_players }
+
+pub fn Room.join(edit self, name: Str) fails Mistake {
+  require not @members.has(name)
+  claim succeeds == (old @game is none and old @members.size < max_players)
+  claim @members == if succeeds { old @members + [name] } else { old @members }
+
+  if @game is not none {
+    fail Mistake { advice: "A match is on in that room. Try another." }
+  }
+
+  if not @has_free_seat() { fail Mistake { advice: "That room is full." } }
+  @members.push(name)
+}
+
+// Returns what those who stay are shown of their match, if one was on.
+pub fn Room.leave(edit self, name: Str) -> List<Message> {
+  require @members.has(name)
+  claim every each: Text {
+    @members.has(each) == ((old @members).has(each) and each != name)
+  }
+
+  var staying = copy @members
+  _ = staying.remove(staying.find(name) else panic("they're a member"))
+  var current = copy @game else {
+    @members = staying
+    return []
+  }
+
+  current.leave(name)
+  messages = staying.map(member => Message { to: member, text: screen_for(current, member) })
+  self = settled(staying, current)
+  messages
+}
+
+pub fn Room.start(edit self, take setup: Setup) -> List<Message> fails Mistake {
+  claim succeeds == (old @game is none and old @members.size >= min_players)
+  claim if succeeds { is_for_each(result, old @members) }
+
+  if @game is not none { fail Mistake { advice: "The match has started already." } }
+  if @members.size < min_players { fail Mistake { advice: "Wait for another player to join." } }
+
+  current = Game(@members, setup)
+  messages = @members.map(member => Message { to: member, text: screen_for(current, member) })
+  self = settled(@members, current)
+  messages
+}
+
+pub fn Room.play(edit self, name: Str, move: Move) -> List<Message> fails Mistake {
+  claim succeeds == (old @game is some(current) and current.accepts(name, move))
+  claim if succeeds { is_for_each(result, old @members) } else { identical(self, old self) }
+
+  before = @current_game()
+  var after = copy before
+  report = after.play(name, move) catch refusal { fail Mistake { advice: advice_for(refusal) } }
+
+  messages = List.filled_by(@members.size, seat => {
+    member = @members[seat]
+    view = after.view(member)
+    news = screen.draw_move(name, move, report, view.standings)
+    losses = screen.draw_losses(before.view(member), report.claimed[seat], view)
+    Message { to: member, text: "\n{news}\n{losses}{screen_for(after, member)}" }
+  })
+
+  self = settled(@members, after)
+  messages
+}
+
+pub fn Room.look(self, name: Str) -> Text fails Mistake {
+  require @members.has(name)
+  claim never panics
+
+  screen.draw_view(@current_game().view(name), name)
+}
+
+// This uses only the player's view, so that trying moves can't reveal anyone else's target.
+pub fn Room.preview(self, name: Str, move: Move) -> Text fails Mistake {
+  require @members.has(name)
+  claim never panics
+
+  view = @current_game().view(name)
+  placed = move.placed(view.floor, view.bag) catch refusal {
+    fail Mistake { advice: advice_for(refusal) }
+  }
+
+  screen.draw_preview(placed.tilted(move.direction), view.targets)
+}
+
+table advice_for(refusal: Refusal) -> Str {
+  :match_over    => "The match is over."
+  :not_your_turn => "It isn't your turn."
+  :not_in_bag    => "That letter isn't in the bag."
+  :square_taken  => "That square isn't empty."
+  :no_loose_tile => "There's no loose tile on that square."
+}
+
+fn Room.current_game(self) -> read Game {
+  @game else fail Mistake { advice: "No match is on. Type start to begin one." }
+}
+
+// The player's own view, or else the result if the match is over.
+fn screen_for(current: Game, name: Str) -> Text {
+  proved require current.names().has(name)
+
+  view = current.view(name)
+  ending = current.ending() else return screen.draw_view(view, name)
+  "{screen.draw_result(view, ending)}\nType start for another match, or leave."
+}
+
+// Keeps a match that's still on. Once it's over, somebody else goes first in the next.
+fn settled(members: [Text], take current: Game) -> Room {
+  proved require can_sit_together(members) and current.names() == members
+
+  if current.ending() is none { return Room { members, game: current } }
+  Room { members: members[1..] + members[..1] }
+}
