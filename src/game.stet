@@ -1,4 +1,6 @@
 // One match: its players, their secret targets, and what each of them may see.
+part game_secrecy
+
 import ./dealing { is_dealable, is_supplied, supply }
 import ./floor { Floor, side }
 import ./lane { Letter, has_slid }
@@ -203,6 +205,16 @@ pub fn Game.play(edit self, name: Str, move: Move) -> Report fails Refusal {
   spec before = old self
   claim succeeds == before.accepts(name, move)
   claim if fails { identical(self, before) }
+  claim if fails refusal {
+    if before.ending() is not none {
+      refusal is :match_over
+    } else if before.players[before.turn].name != name {
+      refusal is :not_your_turn
+    } else {
+      move.placed(before.floor, before.bag) fails fault and refusal == fault
+    }
+  }
+
   claim if succeeds { @turn == (before.turn + 1) % before.players.size }
   claim if succeeds {
     every seat in 0..before.players.size {
@@ -219,6 +231,14 @@ pub fn Game.play(edit self, name: Str, move: Move) -> Report fails Refusal {
     every letter: Letter {
       @bag.count(each => each == letter)
         == before.bag.count(each => each == letter) - Int(move.action == :drop(letter))
+    }
+  }
+
+  // The rest keep their order, which a player's view has too.
+  claim if succeeds {
+    match move.action {
+      :drop(letter) => before.bag.find(letter) is some(at) and @bag == before.bag.without(at)
+      :wedge => @bag == before.bag
     }
   }
 
@@ -293,6 +313,15 @@ pub fn Game.play(edit self, name: Str, move: Move) -> Report fails Refusal {
   @turn = (@turn + 1) % @players.size
   if @turn == 0 { @round += 1 }
   Report { tilted, claimed }
+}
+
+pub data Turn { after: Game, report: Report }
+
+// Makes the move on a copy, for a caller that also needs the match as it was.
+pub fn Game.played(self, name: Str, move: Move) -> Turn fails Refusal {
+  var after = copy self
+  report = after.play(name, move)
+  Turn { after, report }
 }
 
 // The player gives up their score and their targets. If it was their turn, it's the next player's.
@@ -377,17 +406,4 @@ pub fn Game.view(self, name: Str) -> View {
     round: @round,
     targets: @players[@seat_of(name)].targets,
   }
-}
-
-// A player's view stays the same, whatever the deck and the other players' hands hold.
-pub proof fn targets_are_secret(a: Game, b: Game, name: Str) {
-  require a.floor == b.floor, a.bag == b.bag, a.turn == b.turn, a.round == b.round
-  require a.players.size == b.players.size, a.players.any(player => player.name == name)
-  require every seat, player in a.players {
-    player.name == b.players[seat].name
-      and player.score == b.players[seat].score
-      and (player.name != name or player.targets == b.players[seat].targets)
-  }
-
-  claim a.view(name) == b.view(name)
 }

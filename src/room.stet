@@ -1,6 +1,6 @@
 // One room: who is in it, their match, and what each of them is told of it.
 import ./command { Mistake }
-import ./game { Game, Report, View, max_players, min_players }
+import ./game { Game, Turn, max_players, min_players }
 import ./move { Move, Refusal }
 import ./screen
 import ./setup { Setup }
@@ -77,8 +77,9 @@ pub fn Room.play(edit self, name: Str, move: Move) -> List<Message> fails Mistak
   claim if succeeds { is_for_each(result, old @members) } else { identical(self, old self) }
 
   before = @current_game()
-  var after = copy before
-  report = after.play(name, move) catch refusal { fail Mistake { advice: advice_for(refusal) } }
+  Turn { after, report } = before.played(name, move) catch refusal {
+    fail Mistake { advice: advice_for(refusal) }
+  }
 
   messages = List.filled_by(@members.size, seat => {
     member = @members[seat]
