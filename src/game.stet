@@ -353,6 +353,14 @@ pub fn Game.leave(edit self, name: Str) {
   }
 }
 
+pub fn Game.without(self, name: Str) -> Game {
+  proved require @players.size >= min_players and @names().has(name)
+
+  var after = copy self
+  after.leave(name)
+  after
+}
+
 pub data Standing { name: Text, score: Int }
 
 // All that one player may know.

@@ -55,3 +55,10 @@ pub proof fn turns_agree(a: Game, b: Game, viewer: Str, mover: Str, move: Move) 
     x.report == y.report and looks_same(x.after, y.after, viewer)
   }
 }
+
+pub proof fn departures_agree(a: Game, b: Game, viewer: Str, leaver: Str) {
+  require looks_same(a, b, viewer), a.ending() is none, b.ending() is none
+  require a.names().has(leaver), leaver != viewer
+  claim looks_same(a.without(leaver), b.without(leaver), viewer)
+  claim deals_same(a.without(leaver), b.without(leaver), viewer)
+}

@@ -1,6 +1,8 @@
 // One room: who is in it, their match, and what each of them is told of it.
+part room_secrecy
+
 import ./command { Mistake }
-import ./game { Game, Turn, max_players, min_players }
+import ./game { Game, Turn, deals_same, looks_same, max_players, min_players }
 import ./move { Move, Refusal }
 import ./screen
 import ./setup { Setup }
@@ -48,13 +50,13 @@ pub fn Room.leave(edit self, name: Str) -> List<Message> {
 
   var staying = copy @members
   _ = staying.remove(staying.find(name) else panic("they're a member"))
-  var current = copy @game else {
+  before = @game else {
     @members = staying
     return []
   }
 
-  current.leave(name)
-  messages = staying.map(member => Message { to: member, text: screen_for(current, member) })
+  current = before.without(name)
+  messages = screens(staying, current)
   self = settled(staying, current)
   messages
 }
@@ -67,7 +69,7 @@ pub fn Room.start(edit self, take setup: Setup) -> List<Message> fails Mistake {
   if @members.size < min_players { fail Mistake { advice: "Wait for another player to join." } }
 
   current = Game(@members, setup)
-  messages = @members.map(member => Message { to: member, text: screen_for(current, member) })
+  messages = screens(@members, current)
   self = settled(@members, current)
   messages
 }
@@ -77,19 +79,9 @@ pub fn Room.play(edit self, name: Str, move: Move) -> List<Message> fails Mistak
   claim if succeeds { is_for_each(result, old @members) } else { identical(self, old self) }
 
   before = @current_game()
-  Turn { after, report } = before.played(name, move) catch refusal {
-    fail Mistake { advice: advice_for(refusal) }
-  }
-
-  messages = List.filled_by(@members.size, seat => {
-    member = @members[seat]
-    view = after.view(member)
-    news = screen.draw_move(name, move, report, view.standings)
-    losses = screen.draw_losses(before.view(member), report.claimed[seat], view)
-    Message { to: member, text: "\n{news}\n{losses}{screen_for(after, member)}" }
-  })
-
-  self = settled(@members, after)
+  turn = before.played(name, move) catch refusal { fail Mistake { advice: advice_for(refusal) } }
+  messages = news(@members, before, name, move, turn)
+  self = settled(@members, turn.after)
   messages
 }
 
@@ -132,6 +124,45 @@ fn screen_for(current: Game, name: Str) -> Text {
   view = current.view(name)
   ending = current.ending() else return screen.draw_view(view, name)
   "{screen.draw_result(view, ending)}\nType start for another match, or leave."
+}
+
+fn screens(members: [Text], current: Game) -> List<Message> {
+  proved require current.names() == members
+  claim is_for_each(result, members)
+  claim every message in result {
+    screen_for(current, message.to) returns _ and message.text == screen_for(current, message.to)
+  }
+
+  members.map(member => Message { to: member, text: screen_for(current, member) })
+}
+
+// What the move did, which of this player's own targets it cost them, and their next screen.
+fn news_for(name: Str, seat: Int, before: Game, mover: Str, move: Move, turn: Turn) -> Text {
+  proved require before.names().has(name) and turn.after.names() == before.names()
+  proved require 0 <= seat < turn.report.claimed.size
+    and turn.report.claimed.size == before.names().size
+
+  view = turn.after.view(name)
+  moved = screen.draw_move(mover, move, turn.report, view.standings)
+  losses = screen.draw_losses(before.view(name), turn.report.claimed[seat], view)
+  "\n{moved}\n{losses}{screen_for(turn.after, name)}"
+}
+
+fn news(members: [Text], before: Game, mover: Str, move: Move, turn: Turn) -> List<Message> {
+  proved require before.names() == members and turn.after.names() == members
+  proved require turn.report.claimed.size == members.size
+  claim is_for_each(result, members)
+  claim every seat, message in result {
+    news_for(message.to, seat, before, mover, move, turn) returns _
+      and message.text == news_for(message.to, seat, before, mover, move, turn)
+  }
+
+  var messages = List<Message>()
+  for seat, member in members {
+    messages.push(Message { to: member, text: news_for(member, seat, before, mover, move, turn) })
+  }
+
+  messages
 }
 
 // Keeps a match that's still on. Once it's over, somebody else goes first in the next.

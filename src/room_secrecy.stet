@@ -1,0 +1,149 @@
+// Proves that no text that a room sends to one member, the viewer, gives away anyone else's target.
+// Each proof does the same thing in two rooms that differ only in what's hidden from the viewer.
+// They're sent the same text, and the rooms still look the same, so it holds for a whole match.
+//
+// A new method of Room that returns text needs a case in Request, and a proof here.
+part of room
+
+type Request = leave | start(Setup) | play(Move) | look | preview(Move)
+
+data Outcome { after: Room, sent: List<Message> }
+
+// Calls the room as the hall does. A refusal is a message too.
+fn outcome(before: Room, name: Str, request: Request) -> Outcome fails nothing {
+  require before.members.has(name)
+
+  var after = copy before
+  sent: List<Message> = match request {
+    :leave => after.leave(name)
+    :start(setup) => after.start(setup)
+    :play(move) => after.play(name, move)
+    :look => [Message { to: name, text: after.look(name) }]
+    :preview(move) => [Message { to: name, text: after.preview(name, move) }]
+  } catch mistake {
+    [Message { to: name, text: mistake.advice }]
+  }
+
+  Outcome { after, sent }
+}
+
+spec fn rooms_look_same(a: Room, b: Room, viewer: Str) -> Bool {
+  a.members == b.members and a.members.has(viewer) and match a.game {
+    some(x) => b.game is some(y) and looks_same(x, y, viewer)
+    none => b.game is none
+  }
+}
+
+spec fn reads_same(a: [Message], b: [Message], viewer: Str) -> Bool {
+  a.size == b.size and every i, message in a {
+    message.to == b[i].to and (message.to != viewer or message.text == b[i].text)
+  }
+}
+
+spec fn tells_same(a: Outcome, b: Outcome, viewer: Str) -> Bool {
+  reads_same(a.sent, b.sent, viewer) and rooms_look_same(a.after, b.after, viewer)
+}
+
+pub proof fn looking_keeps_secrets(a: Room, b: Room, viewer: Str, name: Str) {
+  require rooms_look_same(a, b, viewer), a.members.has(name)
+  claim if outcome(a, name, :look) returns one and outcome(b, name, :look) returns other {
+    tells_same(one, other, viewer)
+  }
+
+  if a.game is some(x) and b.game is some(y) { game.targets_are_secret(x, y, viewer) }
+}
+
+pub proof fn trying_keeps_secrets(a: Room, b: Room, viewer: Str, name: Str, move: Move) {
+  require rooms_look_same(a, b, viewer), a.members.has(name)
+  claim if outcome(a, name, :preview(move)) returns one
+      and outcome(b, name, :preview(move)) returns other {
+    tells_same(one, other, viewer)
+  }
+
+  if a.game is some(x) and b.game is some(y) { game.targets_are_secret(x, y, viewer) }
+}
+
+pub proof fn leaving_keeps_secrets(a: Room, b: Room, viewer: Str, leaver: Str) {
+  require rooms_look_same(a, b, viewer), a.members.has(leaver), leaver != viewer
+  claim if outcome(a, leaver, :leave) returns one and outcome(b, leaver, :leave) returns other {
+    tells_same(one, other, viewer)
+  }
+
+  if a.game is some(x) and b.game is some(y) {
+    game.departures_agree(x, y, viewer, leaver)
+    screens_agree(x.without(leaver), y.without(leaver), viewer)
+  }
+}
+
+pub proof fn starting_keeps_secrets(a: Room, b: Room, viewer: Str, name: Str, x: Setup, y: Setup) {
+  require rooms_look_same(a, b, viewer), a.members.has(name)
+  require x.floor == y.floor, x.bag == y.bag
+  require a.members.size < min_players or deals_same(Game(a.members, x), Game(b.members, y), viewer)
+  claim if outcome(a, name, :start(x)) returns one and outcome(b, name, :start(y)) returns other {
+    tells_same(one, other, viewer)
+  }
+
+  if a.members.size >= min_players
+      and Game(a.members, x) returns first_x
+      and Game(b.members, y) returns first_y {
+    screens_agree(first_x, first_y, viewer)
+  }
+}
+
+// If the move is made in both, the same words score and the viewer is dealt the same.
+spec fn shows_same(a: Game, b: Game, viewer: Str, mover: Str, move: Move) -> Bool {
+  if a.played(mover, move) returns x and b.played(mover, move) returns y {
+    x.report.claimed == y.report.claimed and deals_same(x.after, y.after, viewer)
+  }
+}
+
+pub proof fn moving_keeps_secrets(a: Room, b: Room, viewer: Str, mover: Str, move: Move) {
+  require rooms_look_same(a, b, viewer), a.members.has(mover)
+  require if a.game is some(x) and b.game is some(y) { shows_same(x, y, viewer, mover, move) }
+  claim if outcome(a, mover, :play(move)) returns one
+      and outcome(b, mover, :play(move)) returns other {
+    tells_same(one, other, viewer)
+  }
+
+  if a.game is some(x) and b.game is some(y) {
+    game.targets_are_secret(x, y, viewer)
+    game.refusals_agree(x, y, viewer, mover, move)
+    game.turns_agree(x, y, viewer, mover, move)
+    if x.played(mover, move) returns next_x and y.played(mover, move) returns next_y {
+      news_agrees(x, y, viewer, mover, move, next_x, next_y)
+      screens_agree(next_x.after, next_y.after, viewer)
+    }
+  }
+}
+
+proof fn screens_agree(a: Game, b: Game, viewer: Str) {
+  require looks_same(a, b, viewer), deals_same(a, b, viewer)
+  claim a.names() == b.names() and a.ending() == b.ending()
+  claim if screen_for(a, viewer) returns one and screen_for(b, viewer) returns other {
+    one == other
+  }
+
+  claim if screens(a.names(), a) returns one and screens(a.names(), b) returns other {
+    reads_same(one, other, viewer)
+  }
+
+  game.targets_are_secret(a, b, viewer)
+  game.endings_agree(a, b, viewer)
+}
+
+proof fn news_agrees(a: Game, b: Game, viewer: Str, mover: Str, move: Move, x: Turn, y: Turn) {
+  require looks_same(a, b, viewer),
+    looks_same(x.after, y.after, viewer),
+    deals_same(x.after, y.after, viewer)
+  require x.report == y.report,
+    x.after.names() == a.names(),
+    x.report.claimed.size == a.names().size
+  claim if news(a.names(), a, mover, move, x) returns one
+      and news(a.names(), b, mover, move, y) returns other {
+    reads_same(one, other, viewer)
+  }
+
+  game.targets_are_secret(a, b, viewer)
+  game.targets_are_secret(x.after, y.after, viewer)
+  screens_agree(x.after, y.after, viewer)
+}
