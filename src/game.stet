@@ -25,6 +25,7 @@ pub type Game {
   round: Int = 1,
 }
   claim @turn < @players.size
+  claim every player in @players { player.score >= 0 }
   // Nobody holds a target that the match's tiles can't spell.
   claim every player in @players {
     every word in player.targets { is_supplied(word, @bag, @floor) }
@@ -353,6 +354,7 @@ pub fn Game.leave(edit self, name: Str) {
   }
 }
 
+// The match as it would be once this player has left.
 pub fn Game.without(self, name: Str) -> Game {
   proved require @players.size >= min_players and @names().has(name)
 
@@ -405,6 +407,13 @@ fn Game.seat_of(self, name: Str) -> Int {
 pub fn Game.view(self, name: Str) -> View {
   proved require @names().has(name)
   claim never panics
+  claim result.floor == @floor and result.bag == @bag
+  claim result.turn == @turn and result.round == @round
+  claim result.standings.size == @players.size and every seat, standing in result.standings {
+    standing.name == @players[seat].name and standing.score == @players[seat].score
+  }
+
+  claim any player in @players { player.name == name and result.targets == player.targets }
 
   View {
     floor: @floor,

@@ -14,6 +14,14 @@ const names: List<Text> = ["ann", "bob", "cy", "di"]
 
 // Each of `hands` is a player's targets, separated by spaces.
 fn game_with(rows: Str, bag: Str, hands: [Str], deck: Str = "") -> Game {
+  require min_players <= hands.size <= max_players
+  require could_be_dealt(
+    hands.flat_map(hand => words_in(hand)),
+    words_in(deck),
+    letters(bag),
+    sketch(rows),
+  )
+
   Game {
     floor: sketch(rows),
     bag: letters(bag),
@@ -23,6 +31,12 @@ fn game_with(rows: Str, bag: Str, hands: [Str], deck: Str = "") -> Game {
       targets: words_in(hands[seat]),
     }),
   }
+}
+
+// A test's match has to keep Game's claims, as a real one does.
+fn could_be_dealt(held: [Word], deck: [Word], bag: [Letter], laid: Floor) -> Bool {
+  Set.of(held).size == held.size
+    and held.all(word => not deck.has(word) and dealing.can_spell(word, bag, laid))
 }
 
 fn words_in(text: Str) -> List<Word> {

@@ -24,6 +24,23 @@ spec fn is_for_each(messages: [Message], names: [Text]) -> Bool {
   messages.map(message => message.to) == names
 }
 
+// Each player is sent their own screen.
+spec fn are_screens(messages: [Message], current: Game) -> Bool {
+  is_for_each(messages, current.names()) and every message in messages {
+    screen_for(current, message.to) returns _ and message.text == screen_for(current, message.to)
+  }
+}
+
+// The room has this match while it's on. Once it's over, its first player goes last in the next.
+spec fn Room.keeps(self, current: Game) -> Bool {
+  names = current.names()
+  if current.ending() is none {
+    @game == current and @members == names
+  } else {
+    @game is none and @members == names[1..] + names[..1]
+  }
+}
+
 pub fn Room.new() -> Room { Room {} }
 
 pub fn Room.has_free_seat(self) -> Bool { @game is none and @members.size < max_players }
@@ -48,6 +65,12 @@ pub fn Room.leave(edit self, name: Str) -> List<Message> {
     @members.has(each) == ((old @members).has(each) and each != name)
   }
 
+  claim never panics
+  claim match old @game {
+    some(before) => @keeps(before.without(name)) and are_screens(result, before.without(name))
+    none => @game is none and result.is_empty()
+  }
+
   var staying = copy @members
   _ = staying.remove(staying.find(name) else panic("they're a member"))
   before = @game else {
@@ -63,7 +86,9 @@ pub fn Room.leave(edit self, name: Str) -> List<Message> {
 
 pub fn Room.start(edit self, take setup: Setup) -> List<Message> fails Mistake {
   claim succeeds == (old @game is none and old @members.size >= min_players)
-  claim if succeeds { is_for_each(result, old @members) }
+  claim if fails { identical(self, old self) }
+  claim if succeeds { @keeps(Game(old @members, old setup)) }
+  claim if succeeds { are_screens(result, Game(old @members, old setup)) }
 
   if @game is not none { fail Mistake { advice: "The match has started already." } }
   if @members.size < min_players { fail Mistake { advice: "Wait for another player to join." } }
@@ -77,6 +102,7 @@ pub fn Room.start(edit self, take setup: Setup) -> List<Message> fails Mistake {
 pub fn Room.play(edit self, name: Str, move: Move) -> List<Message> fails Mistake {
   claim succeeds == (old @game is some(current) and current.accepts(name, move))
   claim if succeeds { is_for_each(result, old @members) } else { identical(self, old self) }
+  claim if succeeds and old @game is some(current) { @keeps(current.played(name, move).after) }
 
   before = @current_game()
   turn = before.played(name, move) catch refusal { fail Mistake { advice: advice_for(refusal) } }
@@ -128,10 +154,7 @@ fn screen_for(current: Game, name: Str) -> Text {
 
 fn screens(members: [Text], current: Game) -> List<Message> {
   proved require current.names() == members
-  claim is_for_each(result, members)
-  claim every message in result {
-    screen_for(current, message.to) returns _ and message.text == screen_for(current, message.to)
-  }
+  claim are_screens(result, current)
 
   members.map(member => Message { to: member, text: screen_for(current, member) })
 }
@@ -165,9 +188,9 @@ fn news(members: [Text], before: Game, mover: Str, move: Move, turn: Turn) -> Li
   messages
 }
 
-// Keeps a match that's still on. Once it's over, somebody else goes first in the next.
 fn settled(members: [Text], take current: Game) -> Room {
   proved require can_sit_together(members) and current.names() == members
+  claim result.keeps(old current)
 
   if current.ending() is none { return Room { members, game: current } }
   Room { members: members[1..] + members[..1] }

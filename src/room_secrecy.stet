@@ -69,9 +69,12 @@ pub proof fn leaving_keeps_secrets(a: Room, b: Room, viewer: Str, leaver: Str) {
     tells_same(one, other, viewer)
   }
 
-  if a.game is some(x) and b.game is some(y) {
+  if a.game is some(x)
+      and b.game is some(y)
+      and outcome(a, leaver, :leave) returns one
+      and outcome(b, leaver, :leave) returns other {
     game.departures_agree(x, y, viewer, leaver)
-    screens_agree(x.without(leaver), y.without(leaver), viewer)
+    outcomes_agree(one, other, x.without(leaver), y.without(leaver), viewer)
   }
 }
 
@@ -83,10 +86,11 @@ pub proof fn starting_keeps_secrets(a: Room, b: Room, viewer: Str, name: Str, x:
     tells_same(one, other, viewer)
   }
 
-  if a.members.size >= min_players
-      and Game(a.members, x) returns first_x
-      and Game(b.members, y) returns first_y {
-    screens_agree(first_x, first_y, viewer)
+  if a.game is none
+      and a.members.size >= min_players
+      and outcome(a, name, :start(x)) returns one
+      and outcome(b, name, :start(y)) returns other {
+    outcomes_agree(one, other, Game(a.members, x), Game(b.members, y), viewer)
   }
 }
 
@@ -123,12 +127,17 @@ proof fn screens_agree(a: Game, b: Game, viewer: Str) {
     one == other
   }
 
-  claim if screens(a.names(), a) returns one and screens(a.names(), b) returns other {
-    reads_same(one, other, viewer)
-  }
-
   game.targets_are_secret(a, b, viewer)
   game.endings_agree(a, b, viewer)
+}
+
+proof fn outcomes_agree(one: Outcome, other: Outcome, a: Game, b: Game, viewer: Str) {
+  require looks_same(a, b, viewer), deals_same(a, b, viewer)
+  require one.after.keeps(a), are_screens(one.sent, a)
+  require other.after.keeps(b), are_screens(other.sent, b)
+  claim tells_same(one, other, viewer)
+
+  screens_agree(a, b, viewer)
 }
 
 proof fn news_agrees(a: Game, b: Game, viewer: Str, mover: Str, move: Move, x: Turn, y: Turn) {
