@@ -91,6 +91,12 @@ test "a target that's claimed, or that can't be spelled any more, is replaced" {
   expect game.view("bob").targets == ["DOG", "EGO"]
 }
 
+test "a replacement is as long as the word that it replaces, and takes its place in the hand" {
+  var game = game_with("CAT", "ADGOOSS", ["DOG CATS GOD", "SOD"], deck: "ADO GOODS DOGS")
+  _ = game.play("ann", dropping('S', "g1", :left))
+  expect game.view("ann").targets == ["DOG", "DOGS", "GOD"]
+}
+
 test "a word that the deck has twice is dealt once, and a hand shrinks if there's no other" {
   setup = Setup { floor: sketch("CA"), bag: letters("ACDGOTT"), deck: words_in("CAT CAT DOG CAT") }
   var game = Game(["ann", "bob"], setup)

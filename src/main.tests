@@ -1,8 +1,11 @@
 // These tests run the real main on a simulated network and clock.
 import tasks
 import server/scenarios { checkpoint, close, run_command, send_sigterm, wait, write_bytes }
+import ./onlooker
 
 const welcome = "Welcome to the Tilting Letter Floor. What's your name?\n"
+
+const move_prompt = "Your turn: drop LETTER SQUARE TILT, or wedge SQUARE TILT.\n"
 
 const shortest_list =
   "ant art ear eat net rat sea ten east nest rest star earns stare tears treat".replace(" ", "\n")
@@ -64,6 +67,14 @@ test "a silent guest keeps their place, but only once they have a name" with sce
     wait(1h)
     expect receive("nameless") == "You didn't give a name in time. Goodbye.\n"
     expect send("ann", "quit\n") == "Goodbye.\n"
+  })
+}
+
+test "a line that's too long ends a connection that has no name yet" with scenarios {
+  with_server(() => {
+    reply = write_bytes("nameless", "{"x".repeat(300)}\n", 1s)
+    expect reply.bytes() == "{welcome}That line is too long. Goodbye.\n"
+    expect reply.is_closed()
   })
 }
 
@@ -131,6 +142,7 @@ test "a bad line gets advice, and the guest stays connected" with scenarios {
     arrive("ann")
     expect send("ann", "\n  \r\n") == ""
     expect send("ann", "dance\n") == "I don't know that command. Type help for the list.\n"
+    expect send("ann", "help\n").starts_with("Make your secret targets read across or down.")
     expect send("ann", "join a b\n") == "A room's name is 1 to 16 letters or digits.\n"
     expect send("ann", "{"x".repeat(5000)}\nquit\n") == "That line is too long.\nGoodbye.\n"
   })
@@ -168,12 +180,25 @@ test "two players play a match to its end, and the other goes first in the next"
   })
 }
 
+test "each connection is sent its own targets, and nobody else's" with scenarios {
+  names = ["ann", "bob", "cy", "di"]
+  with_server(() => {
+    gather("temple", names)
+    heard = simulate(only: [], () => tasks.map(names, name => send(name, "start\nlook\n")))
+    hands = heard.map(text => Set.of(onlooker.words_in(text.replace(move_prompt, ""))))
+    for seat, hand in hands {
+      expect hand.size == 4
+      for other in hands[..seat] { expect not hand.has_any(other) }
+    }
+  })
+}
+
 test "a match goes on when a player hangs up, and the last one left wins" with scenarios {
   with_server(() => {
     gather("temple", ["ann", "bob", "cy"])
     _ = send("ann", "start\n")
     close("ann")
-    expect receive("bob").ends_with("Your turn: drop LETTER SQUARE TILT, or wedge SQUARE TILT.\n")
+    expect receive("bob").ends_with(move_prompt)
     expect send("cy", "look\n").ends_with("Waiting for bob.\n")
     expect send("cy", "leave\n") == "cy leaves temple.\n"
     expect receive("bob").contains("Only one player is left. bob wins!")

@@ -64,3 +64,11 @@ test "the result ranks the players, and names each winner" {
   tied = View { ..sample_view(), standings: standings.map(each => Standing { ..each, score: 3 }) }
   expect draw_result(tied, :empty_bag).ends_with("\nThe bag is empty. ann and bob share the win!")
 }
+
+test "the result says why a match ended early" {
+  (ending, reason) = each(
+    (game.Ending.no_targets, "The tiles can't spell another target."),
+    (game.Ending.full_floor, "The floor is full."),
+  )
+  expect draw_result(sample_view(), ending).ends_with("\n{reason} bob wins!")
+}

@@ -8,6 +8,17 @@ test "a new floor has pillars and tiles, but no word" (seed: u32) {
   Setup { floor, bag, deck } = Setup.random(words, edit rng)
   expect floor.rows.sum(cells => cells.count(cell => cell is :pillar)) == 5
   expect floor.letters().size == 10
+  for row, cells in floor.rows {
+    for column, cell in cells {
+      if cell is :pillar { expect 0 < row < 6 and 0 < column < 6 }
+      if cell.letter() is not none {
+        expect cell is :loose(_)
+        expect cells.get(column + 1)?.letter() is none
+        expect floor.rows.get(row + 1)?.get(column)?.letter() is none
+      }
+    }
+  }
+
   expect bag.size == 65
   expect Set.of(deck).size == 180
   expect not deck.any(word => reading.reads(floor, word))
@@ -20,4 +31,11 @@ test "the tiles of a short list can spell all of it, whatever its words' size" {
   setup = Setup.random(WordList.parse(list.join("\n")), edit rng)
   tiles = setup.bag + setup.floor.letters()
   for word in list { expect tiles.count(letter => letter == word[0]) >= size }
+}
+
+// The bag is open, so it mustn't show which words will be dealt.
+test "the first targets aren't the words that the tiles were made from" (seed: u32) {
+  var rng = random.new(seed)
+  setup = Setup.random(words, edit rng)
+  expect make_tiles(setup.deck).sorted() != (setup.bag + setup.floor.letters()).sorted()
 }
