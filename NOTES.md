@@ -5,6 +5,7 @@
 - **Where does a dropped tile come from?** The player picks any letter in a shared, open bag. There are no racks.
 - **Does CAT read inside SCATS?** Taken as yes. Words read left to right or top to bottom only.
 - **How does a match end?** The spec doesn't say. It lasts 15 rounds, and the highest score wins.
+- **How secret is a target?** It's never shown, but players may work things out. Nobody else holds your words, or one that reads after a tilt and doesn't score. The open bag is made from 20 of the deck's words, so on a short list it hints at the targets.
 - **Should a slow player be timed out?** Taken as no. A turn has no clock, so the others can only wait or leave.
 
 ## Rules that must always hold
@@ -14,7 +15,7 @@
 4. I never hold a target that the match's tiles can't spell.
 5. Nobody else sees my target until it scores.
 6. Nobody moves out of turn, and a move that's refused costs me nothing.
-7. While a match is on, it's somebody's turn and they have a move, even after someone leaves.
+7. While a match is on, it's somebody's turn and they have a move, even after someone leaves. Nobody's leaving changes the floor, or gives anyone else an extra turn.
 
 ## Other rules
 - The floor is 7 by 7. It starts with 5 pillars, none on an edge, and 10 loose tiles, none side by side.
