@@ -67,7 +67,6 @@ pub fn Game.new(names: [Text], take setup: Setup) -> Game {
   var deck = shuffled, players = names.map(name => Player { name })
   for dealt, size in hand_sizes {
     invariant every word: Word { copies(word, players, deck) <= 1 }
-    invariant every player in players { is_filled(player.targets, dealt, deck, bag, floor) }
     invariant every word in deck { (old setup).deck.has(word) }
     invariant every player in players {
       every word in player.targets { (old setup).deck.has(word) and not is_on(floor, word) }
@@ -75,10 +74,6 @@ pub fn Game.new(names: [Text], take setup: Setup) -> Game {
 
     for seat, edit player in players {
       invariant every word: Word { copies(word, players, deck) <= 1 }
-      invariant every word in deck { (old setup).deck.has(word) }
-      invariant every each in players {
-        every word in each.targets { (old setup).deck.has(word) and not is_on(floor, word) }
-      }
 
       invariant every i, each in players {
         is_filled(each.targets, dealt + Int(i < seat), deck, bag, floor)
@@ -185,8 +180,6 @@ fn renewed(
       kept.count_of(each) + Int(deck.has(each))
         <= targets[..at].count_of(each) + Int((old deck).has(each))
     }
-
-    invariant is_filled(kept, at, deck, bag, floor)
 
     if not claimed.has(word) and dealing.can_spell(word, bag, floor) {
       kept.push(word)

@@ -67,6 +67,7 @@ pub proof fn sliding_keeps_tiles(before: [Cell], after: [Cell], letter: u8) {
   require has_slid(before, after) or has_slid(before.reversed(), after.reversed())
   claim tiles_in(after, letter) == tiles_in(before, letter)
 
+  // Sliding changes only the gaps, whichever end the lane is read from.
   gaps_hold_no_tiles(before, letter)
   gaps_hold_no_tiles(after, letter)
   gaps_hold_no_tiles(before.reversed(), letter)

@@ -111,8 +111,6 @@ pub fn cleared(floor: Floor, words: [Word]) -> Floor {
   for row in 0..side {
     var cells = floor.rows[row]
     for column in 0..side {
-      invariant every done in 0..column { cells[done] == cell_left(floor, words, row, done) }
-
       if words.any(word => reads_through(floor, word, Square { row, column })) {
         cells[column] = :empty
       }

@@ -110,7 +110,6 @@ pub proof fn moving_keeps_secrets(a: Room, b: Room, viewer: Str, mover: Str, mov
   }
 
   if a.game is some(x) and b.game is some(y) {
-    game.targets_are_secret(x, y, viewer)
     game.refusals_agree(x, y, viewer, mover, move)
     game.turns_agree(x, y, viewer, mover, move)
     if x.played(mover, move) returns next_x and y.played(mover, move) returns next_y {
@@ -128,7 +127,7 @@ proof fn screens_agree(a: Game, b: Game, viewer: Str) {
   }
 
   game.targets_are_secret(a, b, viewer)
-  game.endings_agree(a, b, viewer)
+  game.endings_agree(a, b, viewer)  // Besides the view, this is all that a screen is drawn from.
 }
 
 proof fn outcomes_agree(one: Outcome, other: Outcome, a: Game, b: Game, viewer: Str) {

@@ -16,10 +16,9 @@ proof fn tile_comes_to_rest(
   column: Index,
 ) {
   require has_tilted(before, direction, after)
-  claim is_at_rest(after, direction, row, column) by { cases direction }
+  claim is_at_rest(after, direction, row, column)
 
   prove after.column(column)[row] == after.rows[row][column]
-  prove after.column(column).reversed()[side - 1 - row] == after.rows[row][column]
 }
 
 spec fn Floor.tiles_in_column(self, column: Int, letter: u8) -> Int {
@@ -51,8 +50,6 @@ proof fn keeps_tiles(before: Floor, direction: Direction, after: Floor, letter: 
   } else {
     prove every i in 0..side {
       after.tiles_in_column(i, letter) == before.tiles_in_column(i, letter)
-    } by {
-      sliding_keeps_tiles(before.column(i), after.column(i), letter)
     }
 
     columns_hold_the_tiles(before, letter)
