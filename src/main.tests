@@ -137,6 +137,19 @@ test "only one of the guests who go for the last seat at once gets it" with scen
   })
 }
 
+test "a guest who arrives during the temple's match is told how to open a room" with scenarios {
+  with_server(() => {
+    gather("temple", ["ann", "bob"])
+    _ = send("ann", "start\n")
+    arrive("cy")
+    expect send("cy", "rooms\n")
+      == "No room is waiting for players. Type join and a new room name to open one.\n"
+    expect send("cy", "join\n")
+      == "A match is on in that room. Type join and a new room name to open another.\n"
+    expect send("cy", "join crypt\n").starts_with("cy joins crypt.")
+  })
+}
+
 test "a bad line gets advice, and the guest stays connected" with scenarios {
   with_server(() => {
     arrive("ann")
