@@ -8,7 +8,7 @@ A word game for two to four players, served over TCP to any line-by-line client.
 
 The word list has one word on each line, in either case. It needs at least 16 different words of 3 to 7 letters, A to Z, and other lines are skipped. words.txt has about 300.
 
-Each player connects to that address with a client such as netcat or telnet, and types a name and then `join`. Once two to four are in a room, any of them types `start`.
+Each player connects to that address with a client such as netcat or telnet, and types a name and then `join`. That enters the room `temple`, so if it's full or playing, name another, as in `join crypt`. Once two to four are in a room, any of them types `start`.
 
 ## Playing
         a  b  c  d  e  f  g

@@ -21,6 +21,9 @@ pub data Mistake { advice: Text }
 
 const default_room: Name = "temple"
 
+// `join` alone won't do, since the default room may be full or in a match.
+pub const how_to_open_room = "Type join and a new room name"
+
 pub const help = """
   Make your secret targets read across or down. On your turn, drop any letter
   from the bag or wedge a loose tile, and then tilt the floor. Loose tiles slide

@@ -98,7 +98,7 @@ fn Hall.deliver(edit self, edit tx: Tx, messages: [Message]) {
 fn Hall.room_list(self) -> Text {
   open = @rooms.keys_where((_, room) => room.has_free_seat()).sorted()
   if open.is_empty() {
-    return "No room is waiting for players. Type join to open one."
+    return "No room is waiting for players. {command.how_to_open_room} to open one."
   }
 
   var lines =

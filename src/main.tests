@@ -133,7 +133,8 @@ test "only one of the guests who go for the last seat at once gets it" with scen
     for name in late { arrive(name) }
     replies = simulate(only: [], () => tasks.map(late, name => send(name, "join\n")))
     expect replies.count(reply => reply.contains("joins temple.")) == 1
-    expect replies.count(reply => reply == "That room is full.\n") == 2
+    refusal = "That room is full. Type join and a new room name to open another.\n"
+    expect replies.count(reply => reply == refusal) == 2
   })
 }
 
@@ -179,7 +180,8 @@ test "two players play a match to its end, and the other goes first in the next"
     expect send("bob", "start\n").ends_with("Waiting for ann.\n")
 
     arrive("cy")
-    expect send("cy", "join\n") == "A match is on in that room. Try another.\n"
+    expect send("cy", "join\n")
+      == "A match is on in that room. Type join and a new room name to open another.\n"
     var turns = 0, screen = receive("ann")
     while not screen.contains("Type start for another match") {
       expect turns < 30 and screen.contains("Your turn")
@@ -239,6 +241,7 @@ test "when everyone starts, moves or leaves at once, it happens in some one orde
     })
 
     arrive("di")
-    expect send("di", "rooms\n") == "No room is waiting for players. Type join to open one.\n"
+    expect send("di", "rooms\n")
+      == "No room is waiting for players. Type join and a new room name to open one.\n"
   })
 }

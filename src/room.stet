@@ -1,7 +1,7 @@
 // One room: who is in it, their match, and what each of them is told of it.
 part room_secrecy
 
-import ./command { Mistake }
+import ./command { Mistake, how_to_open_room }
 import ./game { Game, Turn, deals_same, looks_same, max_players, min_players }
 import ./move { Move, Refusal }
 import ./screen
@@ -51,10 +51,13 @@ pub fn Room.join(edit self, name: Str) fails Mistake {
   claim @members == if succeeds { old @members + [name] } else { old @members }
 
   if @game is not none {
-    fail Mistake { advice: "A match is on in that room. Try another." }
+    fail Mistake { advice: "A match is on in that room. {how_to_open_room} to open another." }
   }
 
-  if not @has_free_seat() { fail Mistake { advice: "That room is full." } }
+  if not @has_free_seat() {
+    fail Mistake { advice: "That room is full. {how_to_open_room} to open another." }
+  }
+
   @members.push(name)
 }
 
