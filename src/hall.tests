@@ -71,6 +71,17 @@ test "each player hears of their own targets, and of others' only when they scor
   for secret in ["DOG", "COD", "GOADS", "GOD "] { expect not bob.contains(secret) }
 }
 
+test "a match that ends because the deck has run out doesn't blame the tiles" {
+  var hall = Hall {}, tx = Tx.for_test()
+  for name in ["ann", "bob"] { hall.enter(name, "temple") }
+  setup = Setup { floor: sketch(".C.A"), bag: letters("ACDGOTT"), deck: ["CAT", "DOG"] }
+  hall.start(edit tx, "ann", setup)
+
+  // The bag can still spell both words after this.
+  hall.type_line("ann", "drop t g1 left")
+  expect hall.hear("bob").contains("\nA player has run out of targets. ann wins!\n")
+}
+
 test "a move that's refused says why" {
   (name, line, advice) = each(
     ("bob", "drop t g1 left", "It isn't your turn."),
