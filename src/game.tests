@@ -1,5 +1,6 @@
 import random
 import ./bot
+import ./screen
 import ./word { WordList }
 import ./sketch { letters, sketch, square }
 
@@ -225,4 +226,50 @@ test "whole matches keep their tiles, and score just the targets that read" {
   }
 
   expect claims >= 6  // or the matches would be too dull to play, and would test little
+}
+
+// Whether a reason is true of the match, as a player would take its words.
+fn Game.bears_out(self, reason: Str) -> Bool {
+  words = @deck + @players.flat_map(player => player.targets)
+  match reason {
+    "Only one player is left" => @players.size == 1
+    "That was the last round" => @round == 16
+    "The tiles can't spell another target" =>
+      not words.any(word => dealing.can_spell(word, @bag, @floor))
+    "The bag is empty" => @bag.is_empty()
+    "The floor is full" => @floor.rows.all(cells => not cells.has(:empty))
+    else => false
+  }
+}
+
+test "however a match ends, the reason that its players are given is true" {
+  var rng = random.new(1), reasons = Set<Text>()
+  for _ in 0..200 {
+    setup = Setup {
+      floor: sketch("####### ".repeat(rng.below(7))),
+      bag: List.filled_by(rng.below(70), _ => Letter(u8('A' + rng.below(2)))),
+      deck: rng.sample(
+        words_in("AAA AAB ABA ABB BAA BBB ABAB ABBA AABBA BABAB ABC"),
+        rng.below(12),
+      ),
+    }
+
+    var game = Game(names[..2 + rng.below(3)], setup)
+    while game.ending() is none {
+      name = game.players[game.turn].name
+      if rng.below(40) == 0 {
+        game.leave(name)
+      } else {
+        _ = game.play(name, bot.choose(game.view(name), edit rng, 1))
+      }
+    }
+
+    ending = game.ending() else panic("the match is over")
+    drawn = screen.draw_result(game.view(game.players[0].name), ending)
+    reason = (drawn.lines().last() else panic("there's a last line")).cut('.').0
+    expect game.bears_out(reason)
+    _ = reasons.add(reason)
+  }
+
+  expect reasons.size == Ending.all.size
 }
