@@ -230,12 +230,10 @@ test "whole matches keep their tiles, and score just the targets that read" {
 
 // Whether a reason is true of the match, as a player would take its words.
 fn Game.bears_out(self, reason: Str) -> Bool {
-  words = @deck + @players.flat_map(player => player.targets)
   match reason {
     "Only one player is left" => @players.size == 1
     "That was the last round" => @round == 16
-    "The tiles can't spell another target" =>
-      not words.any(word => dealing.can_spell(word, @bag, @floor))
+    "A player has run out of targets" => @players.any(player => player.targets.is_empty())
     "The bag is empty" => @bag.is_empty()
     "The floor is full" => @floor.rows.all(cells => not cells.has(:empty))
     else => false

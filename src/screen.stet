@@ -106,7 +106,7 @@ pub fn draw_result(view: View, ending: game.Ending) -> Text {
   reason = match ending {
     :last_player => "Only one player is left."
     :last_round => "That was the last round."
-    :no_targets => "The tiles can't spell another target."
+    :no_targets => "A player has run out of targets."
     :empty_bag => "The bag is empty."
     :full_floor => "The floor is full."
   }

@@ -67,7 +67,7 @@ test "the result ranks the players, and names each winner" {
 
 test "the result says why a match ended early" {
   (ending, reason) = each(
-    (game.Ending.no_targets, "The tiles can't spell another target."),
+    (game.Ending.no_targets, "A player has run out of targets."),
     (game.Ending.full_floor, "The floor is full."),
   )
   expect draw_result(sample_view(), ending).ends_with("\n{reason} bob wins!")
