@@ -318,41 +318,32 @@ pub fn Game.played(self, name: Str, move: Move) -> Turn fails Refusal {
   Turn { after, report }
 }
 
-// The player gives up their score and their targets. If it was their turn, it's the next player's.
-pub fn Game.leave(edit self, name: Str) {
-  require @players.size >= min_players
+// The match once this player has left, and given up their score and their targets. If it was their
+// turn, it's the next player's.
+pub fn Game.without(self, name: Str) -> Game {
   proved require @players.size >= min_players and @names().has(name)
-  spec before = old self
-  spec gone = before.seat_of(name)
-  claim @players == before.players[..gone] + before.players[gone + 1..]
-  claim @players[@turn]
-    == before.players[
-      if gone == before.turn { (gone + 1) % before.players.size } else { before.turn }
-    ]
+  spec gone = @seat_of(name)
+  claim result.players == @players[..gone] + @players[gone + 1..]
+  claim result.players[result.turn]
+    == @players[if gone == @turn { (gone + 1) % @players.size } else { @turn }]
 
-  claim @floor == before.floor and @bag == before.bag and @deck == before.deck
-  claim @round == before.round + Int(gone == before.turn and gone == before.players.size - 1)
+  claim result.floor == @floor and result.bag == @bag and result.deck == @deck
+  claim result.round == @round + Int(gone == @turn and gone == @players.size - 1)
 
   // Nobody gains or loses a turn because someone else left.
-  claim every seat in 0..@players.size {
-    @turns_had(seat) == before.turns_had(if seat < gone { seat } else { seat + 1 })
+  claim every seat in 0..result.players.size {
+    result.turns_had(seat) == @turns_had(if seat < gone { seat } else { seat + 1 })
   }
 
   seat = @seat_of(name)
-  _ = @players.remove(seat)
-  if seat < @turn { @turn -= 1 }
-  if @turn == @players.size {
-    @turn = 0
-    @round += 1
-  }
-}
-
-// The match as it would be once this player has left.
-pub fn Game.without(self, name: Str) -> Game {
-  proved require @players.size >= min_players and @names().has(name)
-
   var after = copy self
-  after.leave(name)
+  _ = after.players.remove(seat)
+  if seat < after.turn { after.turn -= 1 }
+  if after.turn == after.players.size {
+    after.turn = 0
+    after.round += 1
+  }
+
   after
 }
 

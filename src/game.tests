@@ -149,11 +149,11 @@ test "play goes on in order when a player leaves" {
     each((1, "ann", "bob", 1), (1, "bob", "cy", 1), (1, "cy", "bob", 1), (2, "cy", "ann", 2))
   var game = game_with("", "ACDGOT", ["CAT", "DOG", "COD"])
   game.turn = turn
-  game.leave(leaver)
+  game = game.without(leaver)
   expect game.players[game.turn].name == next and game.round == round
   expect game.ending() is none
 
-  game.leave(next)
+  game = game.without(next)
   expect game.ending() == :last_player
 }
 
@@ -162,7 +162,7 @@ test "the last round ends when its last player leaves instead of moving" {
   game.round = last_round
   game.turn = 2
   expect game.ending() is none
-  game.leave("cy")
+  game = game.without("cy")
   expect game.ending() == :last_round
 }
 
@@ -256,7 +256,7 @@ test "however a match ends, the reason that its players are given is true" {
     while game.ending() is none {
       name = game.players[game.turn].name
       if rng.below(40) == 0 {
-        game.leave(name)
+        game = game.without(name)
       } else {
         _ = game.play(name, bot.choose(game.view(name), edit rng, 1))
       }
