@@ -32,10 +32,6 @@ pub type Game {
   }
   // No word is held twice, or is held while it's still in the deck.
   claim every word: Word { copies(word, @players, @deck) <= 1 }
-  // Nothing goes back in the deck, so a word that has been dealt can't be dealt again.
-  claim every method {
-    every word in @deck { (old @deck).has(word) }
-  }
 
 spec fn copies(word: Word, players: [Player], deck: [Word]) -> Int {
   players.sum(player => player.targets.count_of(word)) + Int(deck.has(word))
@@ -195,100 +191,119 @@ pub spec fn Game.accepts(self, name: Str, move: Move) -> Bool {
   @ending() is none and @players[@turn].name == name and is_legal(move, @floor, @bag)
 }
 
-pub fn Game.play(edit self, name: Str, move: Move) -> Report fails Refusal {
-  spec before = old self
-  claim succeeds == before.accepts(name, move)
-  claim if fails { identical(self, before) }
+pub data Turn { after: Game, report: Report }
+
+pub fn Game.played(self, name: Str, move: Move) -> Turn fails Refusal {
+  claim succeeds == @accepts(name, move)
   claim if fails refusal {
-    if before.ending() is not none {
+    if @ending() is not none {
       refusal is :match_over
-    } else if before.players[before.turn].name != name {
+    } else if @players[@turn].name != name {
       refusal is :not_your_turn
     } else {
-      move.placed(before.floor, before.bag) fails fault and refusal == fault
+      move.placed(@floor, @bag) fails fault and refusal == fault
     }
   }
 
-  claim if succeeds { @turn == (before.turn + 1) % before.players.size }
+  claim if succeeds { result.after.turn == (@turn + 1) % @players.size }
   claim if succeeds {
-    every seat in 0..before.players.size {
-      @turns_had(seat) == before.turns_had(seat) + Int(seat == before.turn)
+    every seat in 0..@players.size {
+      result.after.turns_had(seat) == @turns_had(seat) + Int(seat == @turn)
     }
   }
 
   claim if succeeds {
-    result.tilted == move.placed(before.floor, before.bag).tilted(move.direction)
+    result.report.tilted == move.placed(@floor, @bag).tilted(move.direction)
   }
 
   // The bag gives up the tile that's dropped, and no other.
   claim if succeeds {
     every letter: Letter {
-      @bag.count(each => each == letter)
-        == before.bag.count(each => each == letter) - Int(move.action == :drop(letter))
+      result.after.bag.count(each => each == letter)
+        == @bag.count(each => each == letter) - Int(move.action == :drop(letter))
     }
   }
 
   // The rest keep their order, which a player's view has too.
   claim if succeeds {
     match move.action {
-      :drop(letter) => before.bag.find(letter) is some(at) and @bag == before.bag.without(at)
-      :wedge => @bag == before.bag
+      :drop(letter) => @bag.find(letter) is some(at) and result.after.bag == @bag.without(at)
+      :wedge => result.after.bag == @bag
     }
   }
 
   // Until words are cleared, no tile has been lost or has come from nowhere.
   claim if succeeds {
     every letter: Letter {
-      supply(letter, @bag, result.tilted) == supply(letter, before.bag, before.floor)
+      supply(letter, result.after.bag, result.report.tilted) == supply(letter, @bag, @floor)
     }
   }
 
   // Each player is judged on the same tilted floor, whoever moved.
   claim if succeeds {
-    @players.size == before.players.size
-      and result.claimed.size == before.players.size
-      and every seat, player in before.players {
-        result.claimed[seat] == player.targets.filter(word => is_on(result.tilted, word))
-          and @players[seat].name == player.name
-          and @players[seat].score == player.score + result.claimed[seat].sum(word => points(word))
+    result.after.players.size == @players.size
+      and result.report.claimed.size == @players.size
+      and every seat, player in @players {
+        result.report.claimed[seat]
+            == player.targets.filter(word => is_on(result.report.tilted, word))
+          and result.after.players[seat].name == player.name
+          and result.after.players[seat].score
+            == player.score + result.report.claimed[seat].sum(word => points(word))
       }
   }
 
   claim if succeeds {
-    is_cleared(result.tilted, result.claimed.flat_map(words => words), @floor)
+    is_cleared(
+      result.report.tilted,
+      result.report.claimed.flat_map(words => words),
+      result.after.floor,
+    )
   }
 
   // A target stays in its hand unless it scored or can't be spelled any more, and then it goes.
   claim if succeeds {
-    every seat, player in before.players {
+    every seat, player in @players {
       every word in player.targets {
-        @players[seat].targets.has(word)
-          == (not is_on(result.tilted, word) and is_supplied(word, @bag, @floor))
+        result.after.players[seat].targets.has(word)
+          == (not is_on(result.report.tilted, word)
+            and is_supplied(word, result.after.bag, result.after.floor))
       }
     }
   }
 
   // A new target comes from the deck, so nobody has held it, and it isn't on the floor already.
   claim if succeeds {
-    every seat, player in before.players {
-      every word in @players[seat].targets {
-        player.targets.has(word) or (before.deck.has(word) and not is_on(@floor, word))
+    every seat, player in @players {
+      every word in result.after.players[seat].targets {
+        player.targets.has(word) or (@deck.has(word) and not is_on(result.after.floor, word))
       }
     }
   }
 
   claim if succeeds {
-    every seat, player in before.players {
-      is_filled(@players[seat].targets, player.targets.size, @deck, @bag, @floor)
+    every seat, player in @players {
+      is_filled(
+        result.after.players[seat].targets,
+        player.targets.size,
+        result.after.deck,
+        result.after.bag,
+        result.after.floor,
+      )
     }
+  }
+
+  // Nothing goes back in the deck, so a word that has been dealt can't be dealt again.
+  claim if succeeds {
+    every word in result.after.deck { @deck.has(word) }
   }
 
   proof held_words_have_left_the_deck(self)
   if @ending() is not none { fail Refusal.match_over }
   if @players[@turn].name != name { fail Refusal.not_your_turn }
   tilted = move.placed(@floor, @bag).tilted(move.direction)
+  var bag = copy @bag, deck = copy @deck, players = copy @players
   if move.action is :drop(letter) {
-    _ = @bag.remove(@bag.find(letter) else panic("the move is legal"))
+    _ = bag.remove(bag.find(letter) else panic("the move is legal"))
   }
 
   claimed = @players.map(player => player.targets.filter(word => reading.reads(tilted, word)))
@@ -296,26 +311,20 @@ pub fn Game.play(edit self, name: Str, move: Move) -> Report fails Refusal {
     every word in player.targets { claimed[seat].has(word) == is_on(tilted, word) }
   }
 
-  @floor = reading.cleared(tilted, claimed.flat_map(words => words))
-  for seat, edit player in @players {
-    invariant every word: Word { copies(word, @players, @deck) <= 1 }
+  floor = reading.cleared(tilted, claimed.flat_map(words => words))
+  for seat, edit player in players {
+    invariant every word: Word { copies(word, players, deck) <= 1 }
 
     player.score += claimed[seat].sum(word => points(word))
-    player.targets = renewed(player.targets, claimed[seat], edit @deck, @bag, @floor)
+    player.targets = renewed(player.targets, claimed[seat], edit deck, bag, floor)
   }
 
-  @turn = (@turn + 1) % @players.size
-  if @turn == 0 { @round += 1 }
-  Report { tilted, claimed }
-}
-
-pub data Turn { after: Game, report: Report }
-
-// Makes the move on a copy, for a caller that also needs the match as it was.
-pub fn Game.played(self, name: Str, move: Move) -> Turn fails Refusal {
-  var after = copy self
-  report = after.play(name, move)
-  Turn { after, report }
+  turn = (@turn + 1) % players.size
+  round = if turn == 0 { @round + 1 } else { @round }
+  Turn {
+    after: Game { floor, bag, deck, players, turn, round },
+    report: Report { tilted, claimed },
+  }
 }
 
 // The match once this player has left, and given up their score and their targets. If it was their

@@ -48,6 +48,12 @@ fn dropping(letter: Letter, name: Str, direction: floor.Direction) -> Move {
   Move { action: :drop(letter), square: square(name), direction }
 }
 
+fn Game.play(edit self, name: Str, move: Move) -> Report {
+  Turn { after, report } = @played(name, move)
+  self = after
+  report
+}
+
 fn Game.scores(self) -> List<Int> { @players.map(player => player.score) }
 
 test "a tilt scores for the target's holder, whoever made it" {
