@@ -42,7 +42,7 @@ NOTES.md has the finer rules.
 - Nobody ever holds a target that the tiles in the bag and on the floor can't spell.
 - A target leaves its hand exactly when it scores or can't be spelled any more. A hand starts with four, never grows, and falls short only if the deck has nothing that could be dealt.
 - No word is dealt twice in a match, or while it reads on the floor. The length of each new target is only tested.
-- What a room writes for you doesn't depend on the deck or on other players' targets, except through which words score, which words you're dealt, and whether someone has run out of targets. That covers the first screen, each turn's report, the notice of a lost target, `look`, `try`, a refused move, someone leaving and the result. The proof takes the opening floor and bag as given, and says nothing of timing. That the server passes each message to the right connection is only tested.
+- What a room writes for you doesn't depend on the deck or on other players' targets, except through which words score, which words you're dealt, and whether someone has run out of targets. That covers the first screen, each turn's report, the notice of a lost target, `look`, `try`, a refused move or `join`, someone leaving and the result. The proof takes the opening floor and bag as given, and says nothing of timing. That the server passes each message to the right connection is only tested.
 
 **Turns**
 - A move is accepted exactly when the match is on, it's that player's turn and the move is legal. The turn then goes to the next player, and a refused move changes nothing.

@@ -2,19 +2,24 @@
 // Each proof does the same thing in two rooms that differ only in what's hidden from the viewer.
 // They're sent the same text, and the rooms still look the same, so it holds for a whole match.
 //
-// A new method of Room that returns text needs a case in Request, and a proof here.
+// A new method of Room that returns text, or fails with it, needs a case in Request, and a proof
+// here.
 part of room
 
-type Request = leave | start(Setup) | play(Move) | look | preview(Move)
+type Request = join | leave | start(Setup) | play(Move) | look | preview(Move)
 
 data Outcome { after: Room, sent: List<Message> }
 
 // Calls the room as the hall does. A refusal is a message too.
 fn outcome(before: Room, name: Str, request: Request) -> Outcome fails nothing {
-  require before.members.has(name)
+  require before.members.has(name) == (request is not :join)
 
   var after = copy before
   sent: List<Message> = match request {
+    :join => {
+      after.join(name)
+      []
+    }
     :leave => after.leave(name)
     :start(setup) => after.start(setup)
     :play(move) => after.play(name, move)
@@ -42,6 +47,15 @@ spec fn reads_same(a: [Message], b: [Message], viewer: Str) -> Bool {
 
 spec fn tells_same(a: Outcome, b: Outcome, viewer: Str) -> Bool {
   reads_same(a.sent, b.sent, viewer) and rooms_look_same(a.after, b.after, viewer)
+}
+
+// Someone who's turned away isn't a member, so every hand is hidden from them.
+pub proof fn joining_keeps_secrets(a: Room, b: Room, name: Str) {
+  require a.members == b.members, not a.members.has(name)
+  require (a.game is none) == (b.game is none)
+  claim if outcome(a, name, :join) returns one and outcome(b, name, :join) returns other {
+    one.sent == other.sent
+  }
 }
 
 pub proof fn looking_keeps_secrets(a: Room, b: Room, viewer: Str, name: Str) {
