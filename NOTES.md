@@ -6,7 +6,9 @@
 - **Does CAT read inside SCATS?** Taken as yes. Words read left to right or top to bottom only.
 - **How does a match end?** The spec doesn't say. It lasts 15 rounds, and the highest score wins.
 - **How secret is a target?** It's never shown, but players may work things out. Nobody else holds your words, or one that reads after a tilt and doesn't score. The open bag is made from 20 of the deck's words, so on a short list it hints at the targets.
-- **Should a slow player be timed out?** Taken as no. A turn has no clock, so the others can only wait or leave.
+- **Should a slow player be timed out?** Taken as no. A turn has no clock, so the others can only wait, or leave and give that player the win.
+- **Should a guest's comings and goings be limited?** Taken as no. Each is announced, so a stranger can flood a waiting room.
+- **Should every word on the list get used, and hands be even?** Taken as no. Words of 6 and 7 letters are dealt only when shorter ones run out, and a length that's scarce goes to the earlier seats.
 
 ## Rules that must always hold
 1. A tilt slides every loose tile as far as it can go, and never past another tile, a pillar or a wedge.
@@ -22,14 +24,14 @@
 - A match's tiles are the letters of 20 words picked from the list. Its targets come from a deck of up to 60 words of each length.
 - A first hand has words of 3, 3, 4 and 5 letters, and a replacement is as long as the word it replaces. Where the deck has no such word, the nearest length is dealt.
 - No word is dealt twice in a match, or while it already reads on the floor.
-- A target that the tiles can no longer spell is replaced, and only its holder is told. If nothing can be dealt, the hand shrinks.
+- A target that the tiles can no longer spell is replaced, and only its holder is told. If nothing can be dealt, the hand shrinks for the rest of the match.
 - There's no limit on wedges. A wedged tile counts in words, and stays until one claims it.
 - A tilt may move nothing. A word counts only after the tilt, and tiles don't slide into the gap that it leaves until the next one.
 - A target that reads in two places scores once, and loses the tiles of both.
 - A match ends at once if the bag is empty, the floor is full, a player has no target or one player is left. Players who tie share the win.
-- Players move in the order that they joined, and the first goes last in the room's next match. Nobody can join during a match.
+- Players move in the order that they joined, and the first of those who finish a match goes last in the room's next. Nobody can join during a match.
 - Leaving or hanging up gives up the match and the score. There's no rejoining, and nothing survives a restart.
 - `try` works out of turn too, and shows only the player's own words.
-- Names of guests and rooms are 1 to 16 letters or digits, in any case. There are no passwords. `join` alone joins the room `temple`, and `rooms` lists at most 20.
+- Names of guests and rooms are 1 to 16 letters or digits, in any case. There are no passwords. `join` alone joins the room `temple`, and `rooms` lists at most 20. A guest who's turned away is told how to open another room.
 - A mistyped command gets advice, and a line of over 256 bytes is skipped. Before a name is given, such a line or a minute's silence ends the connection.
 - A guest with more than 64 KB waiting to be sent is disconnected.

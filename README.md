@@ -40,7 +40,7 @@ NOTES.md has the finer rules.
 
 **Targets**
 - Nobody ever holds a target that the tiles in the bag and on the floor can't spell.
-- A target leaves its hand exactly when it scores or can't be spelled any more. A hand starts with four, never grows, and falls short only if the deck has nothing that could be dealt.
+- A target leaves its hand exactly when it scores or can't be spelled any more. A hand starts with four and never grows. It loses a place only if the deck has nothing that could be dealt at that moment.
 - No word is dealt twice in a match, or while it reads on the floor. The length of each new target is only tested.
 - What a room writes for you doesn't depend on the deck or on other players' targets, except through which words score, which words you're dealt, and whether someone has run out of targets. That covers the first screen, each turn's report, the notice of a lost target, `look`, `try`, a refused move or `join`, someone leaving and the result. The proof takes the opening floor and bag as given, and says nothing of timing. That the server passes each message to the right connection is only tested.
 
@@ -48,10 +48,10 @@ NOTES.md has the finer rules.
 - A move is accepted exactly when the match is on, it's that player's turn and the move is legal. The turn then goes to the next player, and a refused move changes nothing.
 - Until a match ends, the player whose turn it is has a target, a tile to drop and a square for it.
 - When someone leaves, the floor, the bag and the deck stay as they were. The others keep their order, scores and targets, and none of them gains or loses a turn unless the match ends.
-- A match ends exactly when one player is left, everyone has had all their turns, a player has no target, the bag is empty or the floor is full. The winners are those with the highest score. Announcing them is only tested.
+- A match ends exactly when one player is left, everyone has had all their turns, a player has no target, the bag is empty or the floor is full. The winners are those with the highest score. Announcing the reason and the winners is only tested.
 
 **Rooms**
-- A room has at most four members, all different. While a match is on they're its players, in the same order, and each has a message written for them at every move. When it ends, its first player goes last.
+- A room has at most four members, all different. While a match is on they're its players, in the same order, and each has a message written for them at every move. When it ends, the first of those who are left goes last.
 - A room lets a guest join exactly when it has a free seat and no match, and starts a match exactly when it has none and at least two members.
 - A room's own code can't panic when a member leaves, looks or tries a move. The claims about starting and moving are about the calls that return, and a panic there would end only that guest's connection.
 
@@ -59,7 +59,7 @@ NOTES.md has the finer rules.
 That a guest who leaves a room, looks or tries a move is one of its members, that one who joins isn't, and that the word list is long enough.
 
 ## What's only tested
-Reading the word list and commands, laying out a match, drawing, which room each guest is in, delivering messages, and players who act at once or hang up. src/hall.tests has six guests act at random and checks what each of them hears, and plays two matches side by side that differ only in one hand. test/crowd.py plays 50 matches at once on the built server, with a list of half a million lines.
+Reading the word list and commands, laying out a match, drawing, which room each guest is in, the advice that guests are given, delivering messages, and players who act at once or hang up. src/hall.tests has six guests act at random and checks what each of them hears, and plays two matches side by side that differ only in one hand. test/crowd.py plays 50 matches at once on the built server, with a list of half a million lines.
 
 ## Where things are
 In src/, the rules are lane, floor, reading, move, dealing, setup and game, and they use no ports. screen draws, and command parses. room keeps a match private, and writes what each member is told of it. hall is the state that connections share, and talk serves one connection.
