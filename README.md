@@ -30,7 +30,7 @@ You hold four secret targets. Every target that reads across or down after a til
 | `rooms`, `join crypt`, `start`, `leave` | list the rooms with a free seat, join or open one, start its match, or leave it |
 | `help`, `quit` | read the rules, or hang up |
 
-NOTES.md has the finer rules.
+NOTES.md has the finer rules, and REVIEWS.md has what reviewers found.
 
 ## What's proved
 **Tiles**
