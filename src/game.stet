@@ -12,6 +12,7 @@ import ./word { Word, min_word_size }
 pub const min_players = 2
 pub const max_players = 4
 pub const last_round = 15
+const max_points = 21  // for one word
 
 type Player { name: Text, score: Int = 0, targets: List<Word> = [] }
 
@@ -24,14 +25,21 @@ pub type Game {
   turn: Size = 0,  // the seat of the player who moves next
   round: Int = 1,
 }
-  claim @turn < @players.size
-  claim every player in @players { player.score >= 0 }
+  claim @turn < @players.size <= max_players
+  claim every player in @players { player.targets.size <= hand_sizes.size }
+  // A turn scores a whole hand at most, so no score can overflow.
+  claim every player in @players {
+    0 <= player.score <= hand_sizes.size * max_points * max_turns(@round, @players.size - @turn)
+  }
   // Nobody holds a target that the match's tiles can't spell.
   claim every player in @players {
     every word in player.targets { is_supplied(word, @bag, @floor) }
   }
   // No word is held twice, or is held while it's still in the deck.
   claim every word: Word { copies(word, @players, @deck) <= 1 }
+
+// The most turns that can have been taken while `waiting` players have yet to move in this round.
+spec fn max_turns(round: Int, waiting: Int) -> Int { max_players * round - waiting }
 
 spec fn copies(word: Word, players: [Player], deck: [Word]) -> Int {
   players.sum(player => player.targets.count_of(word)) + Int(deck.has(word))
@@ -133,7 +141,7 @@ pub fn Game.ending(self) -> Ending? {
 
 // Each extra letter is much harder to line up.
 pub fn points(word: Word) -> Int {
-  claim result > 0
+  claim 0 < result <= max_points
 
   [3, 6, 10, 15, 21][word.size - min_word_size]
 }
@@ -309,6 +317,10 @@ pub fn Game.played(self, name: Str, move: Move) -> Turn fails Refusal {
   claimed = @players.map(player => player.targets.filter(word => reading.reads(tilted, word)))
   prove every seat, player in @players {
     every word in player.targets { claimed[seat].has(word) == is_on(tilted, word) }
+  }
+
+  prove every words in claimed {
+    0 <= words.sum(word => points(word)) <= hand_sizes.size * max_points
   }
 
   floor = reading.cleared(tilted, claimed.flat_map(words => words))

@@ -89,6 +89,7 @@ pub fn Room.leave(edit self, name: Str) -> List<Message> {
 
 pub fn Room.start(edit self, take setup: Setup) -> List<Message> fails Mistake {
   claim succeeds == (old @game is none and old @members.size >= min_players)
+  claim never panics
   claim if fails { identical(self, old self) }
   claim if succeeds { @keeps(Game(old @members, old setup)) }
   claim if succeeds { are_screens(result, Game(old @members, old setup)) }
@@ -104,6 +105,7 @@ pub fn Room.start(edit self, take setup: Setup) -> List<Message> fails Mistake {
 
 pub fn Room.play(edit self, name: Str, move: Move) -> List<Message> fails Mistake {
   claim succeeds == (old @game is some(current) and current.accepts(name, move))
+  claim never panics
   claim if succeeds { is_for_each(result, old @members) } else { identical(self, old self) }
   claim if succeeds and old @game is some(current) { @keeps(current.played(name, move).after) }
 
