@@ -52,7 +52,7 @@ NOTES.md has the finer rules, and REVIEWS.md has what reviewers found.
 
 **Rooms**
 - A room has at most four members, all different. While a match is on they're its players, in the same order, and each has a message written for them at every move. When it ends, the first of those who are left goes last.
-- A room lets a guest join exactly when it has a free seat and no match, and starts a match exactly when it has none and at least two members.
+- A room lets a guest join exactly when it has a free seat and no match, and starts a match exactly when it has none and at least two members. Asking to join never starts, changes or ends a match.
 - A room's own code can't panic when a member starts a match, moves, leaves, looks or tries a move. That leaves out laying out the match, and the code that calls a room.
 
 ## What's checked at run time

@@ -49,6 +49,7 @@ pub fn Room.join(edit self, name: Str) fails Mistake {
   require not @members.has(name)
   claim succeeds == (old @game is none and old @members.size < max_players)
   claim @members == if succeeds { old @members + [name] } else { old @members }
+  claim @game == old @game
 
   if @game is not none {
     fail Mistake { advice: "A match is on in that room. {how_to_open_room} to open another." }
