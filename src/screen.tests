@@ -65,6 +65,22 @@ test "the result ranks the players, and names each winner" {
   expect draw_result(tied, :empty_bag).ends_with("\nThe bag is empty. ann and bob share the win!")
 }
 
+test "the result names just those with the highest score, whichever seats they have" {
+  names = ["ann", "bob", "cy", "di"]
+  var finishers = List<Standing>()
+  for name in names[..each(1..=4)] { finishers.push(Standing { name, score: each(0, 3, 21) }) }
+
+  best = finishers.map(player => player.score).max()
+  leaders = finishers.filter(player => player.score == best).map(player => player.name)
+  drawn = draw_result(View { ..sample_view(), standings: finishers, turn: 0 }, :empty_bag)
+  match leaders {
+    [winner] => expect drawn.ends_with("empty. {winner} wins!")
+    else => expect drawn.ends_with("empty. {leaders.join(" and ")} share the win!")
+  }
+
+  for player in finishers { expect drawn.contains("|  {player.name} {player.score}\n") }
+}
+
 test "the result says why a match ended early" {
   (ending, reason) = each(
     (game.Ending.no_targets, "A player has run out of targets."),
