@@ -189,6 +189,42 @@ fn some_order(seen: Text?, edit rng: random.Rng) -> Command {
   }
 }
 
+// The squares of the first floor that's drawn in a text.
+fn first_floor(text: Str) -> Text {
+  rows = text.lines().filter_map(line => line.split('|').get(1))
+  rows[..7].join("")
+}
+
+fn unmarked(squares: Str) -> List<u8> { squares.bytes.chunks(3).map(square => square[1]) }
+
+test "a move does just what trying it showed, in any direction" {
+  var hall = Hall {}, tx = Tx.for_test(), rng = random.new(each(0..5)), scored = 0
+  for name in crowd[..2] { hall.enter(name, "temple") }
+  hall.start(edit tx, "ann", Setup.random(busy_list, edit rng))
+  for turn in 0..30 {
+    name = crowd[turn % 2]
+    _ = hall.hear(name)
+    move = bot.choose(read_view(hall.look(name) else break), edit rng, 2)
+    hall.run(name, :preview(move))
+    tried = hall.hear(name)
+    hall.run(name, :play(move))
+    played = hall.hear(name)
+
+    // Trying a move doesn't star the other player's words.
+    if played.contains("{crowd[1 - turn % 2]} claims ") {
+      expect unmarked(first_floor(tried)) == unmarked(first_floor(played))
+    } else {
+      expect first_floor(tried) == first_floor(played)
+    }
+
+    claims = played.lines().filter(line => line.starts_with("{name} claims "))
+    expect words_in(tried) == claims.flat_map(line => words_in(line))
+    scored += claims.size
+  }
+
+  expect scored > 0
+}
+
 fn Hall.expect_rooms_in_order(self) {
   for name in crowd {
     rooms = @rooms.keys_where((_, room) => room.members.has(name))
