@@ -208,6 +208,20 @@ test "each connection is sent its own targets, and nobody else's" with scenarios
   })
 }
 
+// Otherwise a player could learn every seat's targets by opening a room of their own.
+test "each match is dealt afresh" with scenarios {
+  with_server(() => {
+    var hands = Set<List<word.Word>>()
+    for room in ["temple", "crypt", "annex"] {
+      gather(room, ["{room}1", "{room}2"])
+      heard = send("{room}1", "start\n")
+      _ = hands.add(onlooker.words_in(heard.replace(move_prompt, "")))
+    }
+
+    expect hands.size > 1  // On so short a list, two of them may be the same by chance.
+  })
+}
+
 test "a match goes on when a player hangs up, and the last one left wins" with scenarios {
   with_server(() => {
     gather("temple", ["ann", "bob", "cy"])
