@@ -33,5 +33,5 @@
 - Leaving or hanging up gives up the match and the score. There's no rejoining, and nothing survives a restart.
 - `try` works out of turn too, and shows only the player's own words.
 - Names of guests and rooms are 1 to 16 letters or digits, in any case. There are no passwords. `join` alone joins the room `temple`, and `rooms` lists at most 20. A guest who's turned away is told how to open another room.
-- A mistyped command gets advice, and a line of over 256 bytes is skipped. Before a name is given, such a line or a minute's silence ends the connection.
+- A mistyped command gets advice, and a line of over 256 bytes is skipped, with that guest's messages held until it ends. Before a name is given, such a line or a minute's silence ends the connection.
 - A guest with more than 64 KB waiting to be sent is disconnected.

@@ -40,7 +40,7 @@ NOTES.md has the finer rules, and REVIEWS.md has what reviewers found.
 
 **Targets**
 - Nobody ever holds a target that the tiles in the bag and on the floor can't spell.
-- A target leaves its hand exactly when it scores or can't be spelled any more. A hand starts with four and never grows. It loses a place only if the deck has nothing that could be dealt at that moment.
+- A target leaves its hand exactly when it scores or can't be spelled any more. A hand has four places and never grows. It starts short, or loses a place, only if the deck has nothing that could be dealt at that moment.
 - No word is dealt twice in a match, or while it reads on the floor. The length of each new target is only tested.
 - What a room writes for you doesn't depend on the deck or on other players' targets, except through which words score, which words you're dealt, and whether someone has run out of targets. That covers the first screen, each turn's report, the notice of a lost target, `look`, `try`, a refused move or `join`, someone leaving and the result. The proof takes the opening floor and bag as given, and says nothing of timing. That the server passes each message to the right connection is only tested.
 
@@ -59,7 +59,7 @@ NOTES.md has the finer rules, and REVIEWS.md has what reviewers found.
 That a guest who leaves a room, looks or tries a move is one of its members, that one who joins isn't, and that the word list is long enough.
 
 ## What's only tested
-Reading the word list and commands, laying out a match, drawing, which room each guest is in, the advice that guests are given, delivering messages, and players who act at once or hang up. src/hall.tests has six guests act at random and checks what each of them hears, and plays two matches side by side that differ only in one hand. test/crowd.py plays 50 matches at once on the built server, with a list of half a million lines.
+Reading the word list and commands, laying out and shuffling a match, drawing, what `try` shows, which room each guest is in, the advice that guests are given, delivering messages, and players who act at once or hang up. src/hall.tests has six guests act at random and checks what each of them hears, and plays two matches side by side that differ only in one hand. test/crowd.py plays 50 matches at once on the built server, with a list of half a million lines.
 
 ## Where things are
 In src/, the rules are lane, floor, reading, move, dealing, setup and game, and they use no ports. screen draws, and command parses. room keeps a match private, and writes what each member is told of it. hall is the state that connections share, and talk serves one connection.
