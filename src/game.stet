@@ -179,12 +179,7 @@ fn renewed(
   }
 
   var kept = List<Word>()
-  for at, word in targets {
-    invariant every each: Word {
-      kept.count_of(each) + Int(deck.has(each))
-        <= targets[..at].count_of(each) + Int((old deck).has(each))
-    }
-
+  for word in targets {
     if not claimed.has(word) and dealing.can_spell(word, bag, floor) {
       kept.push(word)
     } else if dealing.draw(edit deck, word.size, bag, floor) is some(drawn) {

@@ -69,7 +69,7 @@ pub proof fn sliding_keeps_tiles(before: [Cell], after: [Cell], letter: u8) {
 
   // Sliding changes only the gaps, whichever end the lane is read from.
   gaps_hold_no_tiles(before, letter)
-  gaps_hold_no_tiles(after, letter)
+  gaps_hold_no_tiles(after, letter)  // It has the same pieces as before.
   gaps_hold_no_tiles(before.reversed(), letter)
   gaps_hold_no_tiles(after.reversed(), letter)
 }
