@@ -259,3 +259,13 @@ test "when everyone starts, moves or leaves at once, it happens in some one orde
       == "No room is waiting for players. Type join and a new room name to open one.\n"
   })
 }
+
+test "a player who stops typing loses their turn after two minutes" with scenarios {
+  with_server(() => {
+    gather("temple", ["ann", "bob"])
+    _ = send("ann", some_move(send("ann", "start\n")))
+    wait(2m)
+    heard = receive("ann")
+    expect heard.starts_with("bob ran out of time.\n") and heard.ends_with(move_prompt)
+  })
+}
