@@ -1,4 +1,5 @@
 // These tests run the real main on a simulated network and clock.
+import random
 import tasks
 import server/scenarios { checkpoint, close, run_command, send_sigterm, wait, write_bytes }
 import ./onlooker
@@ -267,5 +268,95 @@ test "a player who stops typing loses their turn after two minutes" with scenari
     wait(2m)
     heard = receive("ann")
     expect heard.starts_with("bob ran out of time.\n") and heard.ends_with(move_prompt)
+  })
+}
+
+// What a connection was sent, and when the last of it came.
+data Heard { text: Text, at: Duration }
+
+fn now() -> Duration { Duration.from_ms(checkpoint().at) }
+
+// Sends text, and waits as long as `patience` for anything to arrive.
+fn listen(connection: Str, patience: Duration, text: Str = "") -> Heard {
+  arrived = write_bytes(connection, text, patience).bytes().utf8_lossy()
+  Heard { text: arrived, at: if arrived.is_empty() { now() } else { now() - 100ms } }
+}
+
+fn mover_on(screen: Str) -> Text {
+  marked = screen.lines().last_where(line => line.contains("|  > ")) else panic("no turn is shown")
+  Text(marked.cut_last('>').1?.words().first() else panic("no name follows the mark"))
+}
+
+// Anything that a player might send, from nothing at all to half of a line.
+fn some_typing(screen: Str, edit rng: random.Rng) -> Text {
+  move = some_move(screen)
+  idle: List<Text> = [
+    "",
+    "\n",
+    "look\n",
+    "help\n",
+    "rooms\n",
+    "start\n",
+    "join\n",
+    "dance\n",
+    "try {move}",
+    "drop z a1 up\n",
+    "dro",
+    "x".repeat(300),
+  ]
+  match rng.below(40) {
+    0 => "\nleave\n"
+    1..=12 => "\n{move}"
+    else => idle[rng.below(idle.size)]
+  }
+}
+
+// This goes only by what ann is told. She moves at once, and the others type whatever they like.
+test "whatever is typed, a turn ends once, and runs out just when its time is up" (seed: u32)
+    with scenarios {
+  with_server(() => {
+    var rng = random.new(seed)
+    rivals = ["bob", "cy", "di"][..1 + rng.below(3)]
+    gather("temple", ["ann"] + rivals)
+    start = listen("ann", 1s, "start\n")
+    var screen = start.text, began = start.at
+    while not screen.contains("Type start for another match") {
+      mover = mover_on(screen)
+      patience = Duration.from_ms(200 + rng.below(70_000))
+      typist = if rivals.has(mover) and rng.below(2) == 0 {
+        mover
+      } else {
+        rivals[rng.below(rivals.size)]
+      }
+
+      typing = some_typing(screen, edit rng)
+      heard = if mover == "ann" {
+        listen("ann", patience, some_move(screen))
+      } else {
+        tasks.all(() => listen("ann", patience), () => listen(typist, 10ms, typing)).0
+      }
+
+      for line in heard.text.lines() {
+        expect heard.at - began <= 121s
+        match line.words().list() {
+          [name, "ran", "out", "of", "time."] => {
+            expect name == mover_on(screen) and heard.at - began >= 120s
+            began = heard.at
+          }
+          [name, "drops", ..] => {
+            expect name == mover_on(screen)
+            began = heard.at
+          }
+          [name, "leaves", _] if name == mover_on(screen) => began = heard.at
+          else => {}
+        }
+
+        screen.add("{line}\n")
+      }
+
+      // The turn passes only in one of those three ways.
+      expect began == heard.at or screen.contains("another match") or mover_on(screen) == mover
+      expect heard.at - began <= 121s
+    }
   })
 }
