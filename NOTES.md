@@ -6,7 +6,6 @@
 - **Does CAT read inside SCATS?** Taken as yes. Words read left to right or top to bottom only.
 - **How does a match end?** The spec doesn't say. It lasts 15 rounds, and the highest score wins.
 - **How secret is a target?** It's never shown, but players may work things out. Nobody else holds your words, or one that reads after a tilt and doesn't score. The open bag is made from 20 of the deck's words, so on a short list it hints at the targets.
-- **Should a slow player be timed out?** Taken as no. A turn has no clock, so the others can only wait, or leave and give that player the win.
 - **Should a guest's comings and goings be limited?** Taken as no. Each is announced, so a stranger can flood a waiting room.
 - **Should every word on the list get used, and hands be even?** Taken as no. Words of 6 and 7 letters are dealt only when shorter ones run out, and a length that's scarce goes to the earlier seats.
 
@@ -18,6 +17,9 @@
 5. Nobody else sees my target until it scores.
 6. Nobody moves out of turn, and a move that's refused costs me nothing.
 7. While a match is on, it's somebody's turn and they have a move, even after someone leaves. Nobody's leaving changes the floor, or gives anyone else an extra turn.
+8. No turn lasts more than a second past the limit, and nobody loses a turn before their time is up.
+9. Each turn ends once, by a move, a miss or leaving, even when a move arrives just as time runs out.
+10. A missed turn leaves the floor, the bag, every score and every hand as they were, and shows nobody a target of another's.
 
 ## Other rules
 - The floor is 7 by 7. It starts with 5 pillars, none on an edge, and 10 loose tiles, none side by side.
@@ -29,6 +31,8 @@
 - A tilt may move nothing. A word counts only after the tilt, and tiles don't slide into the gap that it leaves until the next one.
 - A target that reads in two places scores once, and loses the tiles of both.
 - A match ends at once if the bag is empty, the floor is full, a player has no target or one player is left. Players who tie share the win.
+- A turn's clock starts when the turn begins, even if that's because someone left, and nothing restarts or holds it. Nobody is timed outside a match.
+- A move counts until the server has called time, about 50 ms after the limit, which allows for sending the player's screen. After that it's answered like any other that's typed then.
 - Players move in the order that they joined, and the first of those who finish a match goes last in the room's next. Nobody can join during a match.
 - Leaving or hanging up gives up the match and the score. There's no rejoining, and nothing survives a restart.
 - `try` works out of turn too, and shows only the player's own words.

@@ -93,6 +93,13 @@ pub fn Game.new(names: [Text], take setup: Setup) -> Game {
 // The players, in the order of play.
 pub spec fn Game.names(self) -> [Text] { @players.map(player => player.name) }
 
+// The player whose turn it is.
+pub fn Game.mover(self) -> Text {
+  claim result == @names()[@turn]
+
+  @players[@turn].name
+}
+
 // How many turns the player in this seat has had.
 spec fn Game.turns_had(self, seat: Int) -> Int { @round - 1 + Int(seat < @turn) }
 
@@ -332,6 +339,22 @@ pub fn Game.played(self, name: Str, move: Move) -> Turn fails Refusal {
     after: Game { floor, bag, deck, players, turn, round },
     report: Report { tilted, claimed },
   }
+}
+
+// The match once the player whose turn it is has run out of time.
+pub fn Game.missed(self) -> Game {
+  proved require @ending() is none
+  claim result.floor == @floor and result.bag == @bag and result.deck == @deck
+  claim result.players == @players
+
+  // It counts as one of that player's turns, and as nobody else's.
+  claim result.turn == (@turn + 1) % @players.size
+  claim every seat in 0..@players.size {
+    result.turns_had(seat) == @turns_had(seat) + Int(seat == @turn)
+  }
+
+  turn = (@turn + 1) % @players.size
+  Game { ..self, turn, round: if turn == 0 { @round + 1 } else { @round } }
 }
 
 // The match once this player has left, and given up their score and their targets. If it was their

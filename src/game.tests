@@ -137,6 +137,20 @@ test "a match ends after its last round, and then refuses moves" {
   expect game.play("ann", dropping('X', "g7", :up)) fails :match_over
 }
 
+test "a missed turn counts as one of the player's 15, and changes nothing else" {
+  var game = game_with("C.AT", "DGO", ["CAT", "DOG"], deck: "GOD")
+  start = copy game
+  for turn in 0..30 {
+    expect game.ending() is none and game.mover() == names[turn % 2]
+    game = game.missed()
+  }
+
+  expect game.ending() == :last_round
+  for name in names[..2] {
+    expect game.view(name) == View { ..start.view(name), round: 16 }
+  }
+}
+
 test "a match ends early if a player could do nothing" {
   almost_full = ".TACGOD" + " XXXXXXX".repeat(6)
   (rows, bag, ending) = each(

@@ -56,6 +56,12 @@ pub proof fn turns_agree(a: Game, b: Game, viewer: Str, mover: Str, move: Move) 
   }
 }
 
+pub proof fn misses_agree(a: Game, b: Game, viewer: Str) {
+  require looks_same(a, b, viewer), a.ending() is none, b.ending() is none
+  claim a.mover() == b.mover()
+  claim looks_same(a.missed(), b.missed(), viewer) and deals_same(a.missed(), b.missed(), viewer)
+}
+
 pub proof fn departures_agree(a: Game, b: Game, viewer: Str, leaver: Str) {
   require looks_same(a, b, viewer), a.ending() is none, b.ending() is none
   require a.names().has(leaver), leaver != viewer

@@ -11,6 +11,11 @@ import ./word { WordList }
 
 const max_outbox_size = 64 << 10  // A guest who falls further behind than this is disconnected.
 const max_rooms_listed = 20
+
+// A turn begins a moment before its screen is sent, which mustn't come out of the player's time.
+const sending_allowance = 50ms
+const turn_limit = 120s + sending_allowance
+
 const output_added = tasks.Notify.new()
 
 // What a guest has yet to be sent. If `is_last` is set, their connection ends after that.
@@ -76,7 +81,7 @@ pub fn Hall.obey(edit self, edit tx: Tx, name: Str, order: Command, words: WordL
     }
     :look => @tell(edit tx, name, @rooms.at(@room_of(name)).look(name))
     :play(move) => {
-      messages = @rooms.at_to_edit(@room_of(name)).play(name, move)
+      messages = @rooms.at_to_edit(@room_of(name)).play(name, move, Clock.monotonic())
       @deliver(edit tx, messages)
     }
     :preview(move) => @tell(edit tx, name, @rooms.at(@room_of(name)).preview(name, move))
@@ -129,14 +134,33 @@ fn Hall.leave(edit self, edit tx: Tx, name: Str, room_name: Str) {
   @tell_room(edit tx, room_name, "{name} leaves {room_name}.")
   @guests.at_to_edit(name).room = none
   edit room = @rooms.at_to_edit(room_name)
-  messages = room.leave(name)
+  messages = room.leave(name, Clock.monotonic())
   if room.members.is_empty() { @rooms.remove(room_name) }
   @deliver(edit tx, messages)
 }
 
 fn Hall.start(edit self, edit tx: Tx, name: Str, take setup: Setup) {
   room_name = @room_of(name)
-  messages = @rooms.at_to_edit(room_name).start(setup)
+  messages = @rooms.at_to_edit(room_name).start(setup, Clock.monotonic())
   @tell_room(edit tx, room_name, "{name} starts the match.")
   @deliver(edit tx, messages)
+}
+
+// The soonest that any turn can run out, counting those that haven't begun yet.
+pub fn Hall.next_deadline(self, now: MonotonicTime) -> MonotonicTime {
+  var earliest = now
+  @rooms.each((_, room) => if room.turn_began is some(began) { earliest = min(earliest, began) })
+  earliest + turn_limit
+}
+
+pub fn Hall.overdue_rooms(self, now: MonotonicTime) -> List<Text> {
+  @rooms.keys_where((_, room) => room.is_overdue(now, turn_limit))
+}
+
+// Does nothing if the room has closed, or has gone on to another turn, since it was found overdue.
+pub fn Hall.call_time(edit self, edit tx: Tx, room_name: Str) {
+  edit room = @rooms.get_to_edit(room_name) else return
+  lapse = room.call_time(Clock.monotonic(), turn_limit) else return
+  @tell_room(edit tx, room_name, "{lapse.name} ran out of time.")
+  @deliver(edit tx, lapse.screens)
 }

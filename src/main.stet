@@ -7,6 +7,7 @@ import server/config
 import server/listener
 import ./hall { Shared }
 import ./talk
+import ./timekeeper
 import ./word { WordList, min_list_size }
 
 data Options is cli.Cli {
@@ -38,6 +39,7 @@ fn main() {
       port => Console.line("listening on {address.line_with_port(port)}"),
       connection => talk.handle_connection(edit connection, words),
       talk.send_goodbye,
+      background: timekeeper.run,
     )
     if not has_listened { tasks.quit(1) }
   }

@@ -8,10 +8,16 @@ import ./screen
 import ./setup { Setup }
 
 // The match is private, so nothing about it leaves a room except as these methods' text.
-pub type Room { pub readonly members: List<Text> = [], game: Game? = none }
+pub type Room {
+  pub readonly members: List<Text> = [],
+  game: Game? = none,
+  pub readonly turn_began: MonotonicTime? = none,
+}
   claim can_sit_together(@members)
   // A match's players are the members, in the same order, and a match that's over is put away.
   claim if @game is some(current) { current.names() == @members and current.ending() is none }
+  // Every turn has a clock, and no clock outlasts its match.
+  claim (@turn_began is none) == (@game is none)
 
 spec fn can_sit_together(names: [Text]) -> Bool {
   names.size <= max_players and names.all_distinct(name => name)
@@ -41,6 +47,11 @@ spec fn Room.keeps(self, current: Game) -> Bool {
   }
 }
 
+// If a match is on, its current turn is timed from this moment.
+spec fn Room.is_timed_from(self, began: MonotonicTime?) -> Bool {
+  @game is none or @turn_began == began
+}
+
 pub fn Room.new() -> Room { Room {} }
 
 pub fn Room.has_free_seat(self) -> Bool { @game is none and @members.size < max_players }
@@ -49,7 +60,7 @@ pub fn Room.join(edit self, name: Str) fails Mistake {
   require not @members.has(name)
   claim succeeds == (old @game is none and old @members.size < max_players)
   claim @members == if succeeds { old @members + [name] } else { old @members }
-  claim @game == old @game
+  claim @game == old @game and @turn_began == old @turn_began
 
   if @game is not none {
     fail Mistake { advice: "A match is on in that room. {how_to_open_room} to open another." }
@@ -63,7 +74,7 @@ pub fn Room.join(edit self, name: Str) fails Mistake {
 }
 
 // Returns what those who stay are shown of their match, if one was on.
-pub fn Room.leave(edit self, name: Str) -> List<Message> {
+pub fn Room.leave(edit self, name: Str, now: MonotonicTime) -> List<Message> {
   require @members.has(name)
   claim every each: Text {
     @members.has(each) == ((old @members).has(each) and each != name)
@@ -75,6 +86,11 @@ pub fn Room.leave(edit self, name: Str) -> List<Message> {
     none => @game is none and result.is_empty()
   }
 
+  // Only the leaving of the player whose turn it is begins another turn.
+  claim if old @game is some(before) {
+    if before.mover() == name { @is_timed_from(now) } else { @is_timed_from(old @turn_began) }
+  }
+
   var staying = copy @members
   _ = staying.remove(staying.find(name) else panic("they're a member"))
   before = @game else {
@@ -84,15 +100,19 @@ pub fn Room.leave(edit self, name: Str) -> List<Message> {
 
   current = before.without(name)
   messages = screens(staying, current)
-  self = settled(staying, current)
+  began = @turn_began else panic("every turn has a clock")
+  self = settled(staying, current, if before.mover() == name { now } else { began })
   messages
 }
 
-pub fn Room.start(edit self, take setup: Setup) -> List<Message> fails Mistake {
+pub fn Room.start(edit self, take setup: Setup, now: MonotonicTime) -> List<Message> fails Mistake {
   claim succeeds == (old @game is none and old @members.size >= min_players)
   claim never panics
   claim if fails { identical(self, old self) }
-  claim if succeeds { @keeps(Game(old @members, old setup)) }
+  claim if succeeds {
+    @keeps(Game(old @members, old setup)) and @is_timed_from(now)
+  }
+
   claim if succeeds { are_screens(result, Game(old @members, old setup)) }
 
   if @game is not none { fail Mistake { advice: "The match has started already." } }
@@ -100,21 +120,50 @@ pub fn Room.start(edit self, take setup: Setup) -> List<Message> fails Mistake {
 
   current = Game(@members, setup)
   messages = screens(@members, current)
-  self = settled(@members, current)
+  self = settled(@members, current, now)
   messages
 }
 
-pub fn Room.play(edit self, name: Str, move: Move) -> List<Message> fails Mistake {
+pub fn Room.play(edit self, name: Str, move: Move, now: MonotonicTime) -> List<Message>
+    fails Mistake {
   claim succeeds == (old @game is some(current) and current.accepts(name, move))
   claim never panics
   claim if succeeds { is_for_each(result, old @members) } else { identical(self, old self) }
   claim if succeeds and old @game is some(current) { @keeps(current.played(name, move).after) }
+  claim if succeeds { @is_timed_from(now) }
 
   before = @current_game()
   turn = before.played(name, move) catch refusal { fail Mistake { advice: advice_for(refusal) } }
   messages = news(@members, before, name, move, turn)
-  self = settled(@members, turn.after)
+  self = settled(@members, turn.after, now)
   messages
+}
+
+pub fn Room.is_overdue(self, now: MonotonicTime, limit: Duration) -> Bool {
+  @turn_began is some(began) and now - began >= limit
+}
+
+// Who ran out of time, and what each member is shown next.
+pub data Lapse { name: Text, screens: List<Message> }
+
+// Ends the current turn, if its time is up.
+pub fn Room.call_time(edit self, now: MonotonicTime, limit: Duration) -> Lapse? {
+  claim (result is not none) == (old @turn_began is some(began) and now - began >= limit)
+  claim never panics
+  claim if result is none { identical(self, old self) }
+  claim if result is some(lapse) and old @game is some(before) {
+    lapse.name == before.mover()
+      and @keeps(before.missed())
+      and @is_timed_from(now)
+      and are_screens(lapse.screens, before.missed())
+  }
+
+  if not @is_overdue(now, limit) { return none }
+  before = @game else panic("only a turn has a clock")
+  current = before.missed()
+  lapse = Lapse { name: before.mover(), screens: screens(@members, current) }
+  self = settled(@members, current, now)
+  lapse
 }
 
 pub fn Room.look(self, name: Str) -> Text fails Mistake {
@@ -194,10 +243,10 @@ fn news(members: [Text], before: Game, mover: Str, move: Move, turn: Turn) -> Li
   messages
 }
 
-fn settled(members: [Text], take current: Game) -> Room {
+fn settled(members: [Text], take current: Game, turn_began: MonotonicTime) -> Room {
   proved require can_sit_together(members) and current.names() == members
-  claim result.keeps(old current)
+  claim result.keeps(old current) and result.is_timed_from(turn_began)
 
-  if current.ending() is none { return Room { members, game: current } }
+  if current.ending() is none { return Room { members, game: current, turn_began } }
   Room { members: members[1..] + members[..1] }
 }

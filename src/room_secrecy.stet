@@ -6,7 +6,14 @@
 // here.
 part of room
 
-type Request = join | leave | start(Setup) | play(Move) | look | preview(Move)
+type Request =
+  | join
+  | leave(MonotonicTime)
+  | start(Setup, MonotonicTime)
+  | play(Move, MonotonicTime)
+  | call_time(MonotonicTime, Duration)
+  | look
+  | preview(Move)
 
 data Outcome { after: Room, sent: List<Message> }
 
@@ -20,9 +27,14 @@ fn outcome(before: Room, name: Str, request: Request) -> Outcome fails nothing {
       after.join(name)
       []
     }
-    :leave => after.leave(name)
-    :start(setup) => after.start(setup)
-    :play(move) => after.play(name, move)
+    :leave(now) => after.leave(name, now)
+    :start(setup, now) => after.start(setup, now)
+    :play(move, now) => after.play(name, move, now)
+    :call_time(now, limit) => if after.call_time(now, limit) is some(lapse) {
+      lapse.screens
+    } else {
+      []
+    }
     :look => [Message { to: name, text: after.look(name) }]
     :preview(move) => [Message { to: name, text: after.preview(name, move) }]
   } catch mistake {
@@ -33,10 +45,13 @@ fn outcome(before: Room, name: Str, request: Request) -> Outcome fails nothing {
 }
 
 spec fn rooms_look_same(a: Room, b: Room, viewer: Str) -> Bool {
-  a.members == b.members and a.members.has(viewer) and match a.game {
-    some(x) => b.game is some(y) and looks_same(x, y, viewer)
-    none => b.game is none
-  }
+  a.members == b.members
+    and a.members.has(viewer)
+    and a.turn_began == b.turn_began
+    and match a.game {
+      some(x) => b.game is some(y) and looks_same(x, y, viewer)
+      none => b.game is none
+    }
 }
 
 spec fn reads_same(a: [Message], b: [Message], viewer: Str) -> Bool {
@@ -77,33 +92,43 @@ pub proof fn trying_keeps_secrets(a: Room, b: Room, viewer: Str, name: Str, move
   if a.game is some(x) and b.game is some(y) { game.targets_are_secret(x, y, viewer) }
 }
 
-pub proof fn leaving_keeps_secrets(a: Room, b: Room, viewer: Str, leaver: Str) {
+pub proof fn leaving_keeps_secrets(a: Room, b: Room, viewer: Str, leaver: Str, now: MonotonicTime) {
   require rooms_look_same(a, b, viewer), a.members.has(leaver), leaver != viewer
-  claim if outcome(a, leaver, :leave) returns one and outcome(b, leaver, :leave) returns other {
+  claim if outcome(a, leaver, :leave(now)) returns one
+      and outcome(b, leaver, :leave(now)) returns other {
     tells_same(one, other, viewer)
   }
 
   if a.game is some(x)
       and b.game is some(y)
-      and outcome(a, leaver, :leave) returns one
-      and outcome(b, leaver, :leave) returns other {
+      and outcome(a, leaver, :leave(now)) returns one
+      and outcome(b, leaver, :leave(now)) returns other {
     game.departures_agree(x, y, viewer, leaver)
     outcomes_agree(one, other, x.without(leaver), y.without(leaver), viewer)
   }
 }
 
-pub proof fn starting_keeps_secrets(a: Room, b: Room, viewer: Str, name: Str, x: Setup, y: Setup) {
+pub proof fn starting_keeps_secrets(
+  a: Room,
+  b: Room,
+  viewer: Str,
+  name: Str,
+  x: Setup,
+  y: Setup,
+  now: MonotonicTime,
+) {
   require rooms_look_same(a, b, viewer), a.members.has(name)
   require x.floor == y.floor, x.bag == y.bag
   require a.members.size < min_players or deals_same(Game(a.members, x), Game(b.members, y), viewer)
-  claim if outcome(a, name, :start(x)) returns one and outcome(b, name, :start(y)) returns other {
+  claim if outcome(a, name, :start(x, now)) returns one
+      and outcome(b, name, :start(y, now)) returns other {
     tells_same(one, other, viewer)
   }
 
   if a.game is none
       and a.members.size >= min_players
-      and outcome(a, name, :start(x)) returns one
-      and outcome(b, name, :start(y)) returns other {
+      and outcome(a, name, :start(x, now)) returns one
+      and outcome(b, name, :start(y, now)) returns other {
     outcomes_agree(one, other, Game(a.members, x), Game(b.members, y), viewer)
   }
 }
@@ -115,11 +140,18 @@ spec fn shows_same(a: Game, b: Game, viewer: Str, mover: Str, move: Move) -> Boo
   }
 }
 
-pub proof fn moving_keeps_secrets(a: Room, b: Room, viewer: Str, mover: Str, move: Move) {
+pub proof fn moving_keeps_secrets(
+  a: Room,
+  b: Room,
+  viewer: Str,
+  mover: Str,
+  move: Move,
+  now: MonotonicTime,
+) {
   require rooms_look_same(a, b, viewer), a.members.has(mover)
   require if a.game is some(x) and b.game is some(y) { shows_same(x, y, viewer, mover, move) }
-  claim if outcome(a, mover, :play(move)) returns one
-      and outcome(b, mover, :play(move)) returns other {
+  claim if outcome(a, mover, :play(move, now)) returns one
+      and outcome(b, mover, :play(move, now)) returns other {
     tells_same(one, other, viewer)
   }
 
@@ -130,6 +162,29 @@ pub proof fn moving_keeps_secrets(a: Room, b: Room, viewer: Str, mover: Str, mov
       news_agrees(x, y, viewer, mover, move, next_x, next_y)
       screens_agree(next_x.after, next_y.after, viewer)
     }
+  }
+}
+
+pub proof fn missing_keeps_secrets(
+  a: Room,
+  b: Room,
+  viewer: Str,
+  now: MonotonicTime,
+  limit: Duration,
+) {
+  require rooms_look_same(a, b, viewer)
+  claim if outcome(a, viewer, :call_time(now, limit)) returns one
+      and outcome(b, viewer, :call_time(now, limit)) returns other {
+    tells_same(one, other, viewer)
+  }
+
+  if a.game is some(x)
+      and b.game is some(y)
+      and a.is_overdue(now, limit)
+      and outcome(a, viewer, :call_time(now, limit)) returns one
+      and outcome(b, viewer, :call_time(now, limit)) returns other {
+    game.misses_agree(x, y, viewer)
+    outcomes_agree(one, other, x.missed(), y.missed(), viewer)
   }
 }
 
@@ -148,6 +203,9 @@ proof fn outcomes_agree(one: Outcome, other: Outcome, a: Game, b: Game, viewer: 
   require looks_same(a, b, viewer), deals_same(a, b, viewer)
   require one.after.keeps(a), are_screens(one.sent, a)
   require other.after.keeps(b), are_screens(other.sent, b)
+  require one.after.game is none
+    or other.after.game is none
+    or one.after.turn_began == other.after.turn_began
   claim tells_same(one, other, viewer)
 
   screens_agree(a, b, viewer)
