@@ -33,6 +33,7 @@
 - A match ends at once if the bag is empty, the floor is full, a player has no target or one player is left. Players who tie share the win.
 - A turn's clock starts when the turn begins, even if that's because someone left, and nothing restarts or holds it. Nobody is timed outside a match.
 - A move counts until the server has called time, about 50 ms after the limit, which allows for sending the player's screen. After that it's answered like any other that's typed then.
+- A second miss in a row goes as if that player had typed `leave` in its place, so it gives up their score even in the last round. They stay connected, and may join again. An accepted move wipes a player's miss, and each match starts with none.
 - Players move in the order that they joined, and the first of those who finish a match goes last in the room's next. Nobody can join during a match.
 - Leaving or hanging up gives up the match and the score. There's no rejoining, and nothing survives a restart.
 - `try` works out of turn too, and shows only the player's own words.

@@ -14,7 +14,12 @@ pub const max_players = 4
 pub const last_round = 15
 const max_points = 21  // for one word
 
-type Player { name: Text, score: Int = 0, targets: List<Word> = [] }
+type Player {
+  name: Text,
+  score: Int = 0,
+  targets: List<Word> = [],
+  has_missed: Bool = false,  // whether they ran out of time on their last turn
+}
 
 // The fields are private, so other modules learn of a target only through `view`.
 pub type Game {
@@ -63,6 +68,7 @@ pub fn Game.new(names: [Text], take setup: Setup) -> Game {
   claim result.turn == 0 and result.round == 1 and result.names() == names
   claim every player in result.players {
     player.score == 0
+      and not player.has_missed
       and is_filled(player.targets, hand_sizes.size, result.deck, result.bag, result.floor)
       and every word in player.targets { setup.deck.has(word) and not is_on(result.floor, word) }
   }
@@ -98,6 +104,13 @@ pub fn Game.mover(self) -> Text {
   claim result == @names()[@turn]
 
   @players[@turn].name
+}
+
+// Whether the player whose turn it is ran out of time on their last one.
+pub fn Game.mover_has_missed(self) -> Bool {
+  claim result == @players[@turn].has_missed
+
+  @players[@turn].has_missed
 }
 
 // How many turns the player in this seat has had.
@@ -222,6 +235,13 @@ pub fn Game.played(self, name: Str, move: Move) -> Turn fails Refusal {
     }
   }
 
+  // A move wipes its own player's miss, and nobody else's.
+  claim if succeeds {
+    every seat, player in @players {
+      result.after.players[seat].has_missed == (player.has_missed and seat != @turn)
+    }
+  }
+
   claim if succeeds {
     result.report.tilted == move.placed(@floor, @bag).tilted(move.direction)
   }
@@ -333,6 +353,7 @@ pub fn Game.played(self, name: Str, move: Move) -> Turn fails Refusal {
     player.targets = renewed(player.targets, claimed[seat], edit deck, bag, floor)
   }
 
+  players[@turn].has_missed = false
   turn = (@turn + 1) % players.size
   round = if turn == 0 { @round + 1 } else { @round }
   Turn {
@@ -345,7 +366,9 @@ pub fn Game.played(self, name: Str, move: Move) -> Turn fails Refusal {
 pub fn Game.missed(self) -> Game {
   proved require @ending() is none
   claim result.floor == @floor and result.bag == @bag and result.deck == @deck
-  claim result.players == @players
+  claim result.players.size == @players.size and every seat, player in @players {
+    result.players[seat] == Player { ..player, has_missed: player.has_missed or seat == @turn }
+  }
 
   // It counts as one of that player's turns, and as nobody else's.
   claim result.turn == (@turn + 1) % @players.size
@@ -353,8 +376,11 @@ pub fn Game.missed(self) -> Game {
     result.turns_had(seat) == @turns_had(seat) + Int(seat == @turn)
   }
 
-  turn = (@turn + 1) % @players.size
-  Game { ..self, turn, round: if turn == 0 { @round + 1 } else { @round } }
+  var after = copy self
+  after.players[@turn].has_missed = true
+  after.turn = (@turn + 1) % @players.size
+  if after.turn == 0 { after.round += 1 }
+  after
 }
 
 // The match once this player has left, and given up their score and their targets. If it was their

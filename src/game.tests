@@ -151,6 +151,17 @@ test "a missed turn counts as one of the player's 15, and changes nothing else" 
   }
 }
 
+test "a miss stands against its player until they move" {
+  var game = game_with("", "ACDGOTXX", ["CAT", "DOG", "COD"]).missed().missed()
+  expect not game.mover_has_missed()
+  _ = game.play("cy", dropping('X', "a1", :down))
+  expect game.mover() == "ann" and game.mover_has_missed()
+  _ = game.play("ann", dropping('X', "a1", :down))
+  game = game.without("cy")
+  expect game.mover() == "bob" and game.mover_has_missed()
+  expect not game.missed().mover_has_missed()
+}
+
 test "a match ends early if a player could do nothing" {
   almost_full = ".TACGOD" + " XXXXXXX".repeat(6)
   (rows, bag, ending) = each(

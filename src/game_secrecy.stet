@@ -13,6 +13,7 @@ pub spec fn looks_same(a: Game, b: Game, viewer: Str) -> Bool {
     and every seat, player in a.players {
       player.name == b.players[seat].name
         and player.score == b.players[seat].score
+        and player.has_missed == b.players[seat].has_missed
         and (player.name != viewer or player.targets == b.players[seat].targets)
     }
 }
@@ -58,7 +59,7 @@ pub proof fn turns_agree(a: Game, b: Game, viewer: Str, mover: Str, move: Move) 
 
 pub proof fn misses_agree(a: Game, b: Game, viewer: Str) {
   require looks_same(a, b, viewer), a.ending() is none, b.ending() is none
-  claim a.mover() == b.mover()
+  claim a.mover() == b.mover() and a.mover_has_missed() == b.mover_has_missed()
   claim looks_same(a.missed(), b.missed(), viewer) and deals_same(a.missed(), b.missed(), viewer)
 }
 

@@ -162,5 +162,8 @@ pub fn Hall.call_time(edit self, edit tx: Tx, room_name: Str) {
   edit room = @rooms.get_to_edit(room_name) else return
   lapse = room.call_time(Clock.monotonic(), turn_limit) else return
   @tell_room(edit tx, room_name, "{lapse.name} ran out of time.")
-  @deliver(edit tx, lapse.screens)
+  match lapse.penalty {
+    :missed_turn(screens) => @deliver(edit tx, screens)
+    :put_out => @leave(edit tx, lapse.name, room_name)
+  }
 }

@@ -82,6 +82,64 @@ test "a match that ends because the deck has run out doesn't blame the tiles" {
   expect hall.hear("bob").contains("\nA player has run out of targets. ann wins!\n")
 }
 
+// Lets the turn in the temple run out.
+fn Hall.run_out(edit self) {
+  var tx = Tx.for_test()
+  now = Clock.monotonic()
+  _ = tasks.sleep(@next_deadline(now) - now)
+  @call_time(edit tx, "temple")
+}
+
+test "a second miss in a row goes just as leaving would have, after the line about time" {
+  names = crowd[..each(2..=4)]
+  var hall = Hall {}, tx = Tx.for_test(), rng = random.new(1)
+  for name in names { hall.enter(name, "temple") }
+  hall.start(edit tx, "ann", Setup.random(word_list, edit rng))
+  for name in names { _ = hall.hear(name) }
+
+  // The same seat misses two rounds running, which may be the last two.
+  silent = names[each(0..names.size)]
+  first_miss = each(1, 14)
+  for turn in 0..first_miss * names.size + (names.find(silent) else panic("no such seat")) {
+    name = names[turn % names.size]
+    if name == silent and turn / names.size + 1 == first_miss {
+      hall.run_out()
+    } else {
+      seen = hall.rooms.at("temple").look(name)
+      hall.run(name, :play(bot.choose(read_view(seen), edit rng, 1)))
+    }
+
+    for member in names { _ = hall.hear(member) }
+  }
+
+  var left = copy hall
+  hall.run_out()
+  left.type_line(silent, "leave")
+  for name in names {
+    expect hall.hear(name) == "{silent} ran out of time.\n{left.hear(name)}"
+  }
+
+  expect hall.rooms.at("temple") == left.rooms.at("temple")
+  expect hall.guests.at(silent).room is none
+}
+
+test "calling time on a room that has moved on, or has closed, does nothing" {
+  var hall = hall_with_match(), tx = Tx.for_test()
+  _ = tasks.sleep(121s)
+  expect hall.overdue_rooms(Clock.monotonic()) == ["temple"]
+  lines: List<(Text, Text)> = each(
+    [("ann", "drop t g1 left")],
+    [("ann", "leave")],
+    [("ann", "leave"), ("bob", "leave")],
+    [("ann", "leave"), ("bob", "leave"), ("ann", "join"), ("bob", "join"), ("ann", "start")],
+  )
+  for (name, line) in lines { hall.type_line(name, line) }
+  for name in ["ann", "bob"] { _ = hall.hear(name) }
+
+  hall.call_time(edit tx, "temple")
+  expect hall.hear("ann") == "" and hall.hear("bob") == ""
+}
+
 test "a move that's refused says why" {
   (name, line, advice) = each(
     ("bob", "drop t g1 left", "It isn't your turn."),

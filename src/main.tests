@@ -271,6 +271,23 @@ test "a player who stops typing loses their turn after two minutes" with scenari
   })
 }
 
+test "a player who walks away can't win by it, or keep newcomers out" with scenarios {
+  with_server(() => {
+    gather("temple", ["ann", "bob"])
+    var heard = send("ann", "start\n")
+    for _ in 0..2 {
+      _ = send("ann", some_move(heard))
+      wait(2m)
+      heard = receive("ann")
+    }
+
+    expect heard.starts_with("bob ran out of time.\nbob leaves temple.\n")
+    expect heard.contains("Only one player is left. ann wins!")
+    arrive("cy")
+    expect send("cy", "join\n").starts_with("cy joins temple. Here: ann, cy.")
+  })
+}
+
 // What a connection was sent, and when the last of it came.
 data Heard { text: Text, at: Duration }
 

@@ -143,27 +143,37 @@ pub fn Room.is_overdue(self, now: MonotonicTime, limit: Duration) -> Bool {
   @turn_began is some(began) and now - began >= limit
 }
 
-// Who ran out of time, and what each member is shown next.
-pub data Lapse { name: Text, screens: List<Message> }
+// Who ran out of time, and what comes of it.
+pub data Lapse { name: Text, penalty: Penalty }
 
-// Ends the current turn, if its time is up.
+pub type Penalty =
+  | missed_turn(screens: List<Message>)
+  | put_out  // The room is as it was, and the caller has to make that player leave.
+
+// Ends the current turn if its time is up, unless it's that player's second miss in a row.
 pub fn Room.call_time(edit self, now: MonotonicTime, limit: Duration) -> Lapse? {
   claim (result is not none) == (old @turn_began is some(began) and now - began >= limit)
   claim never panics
   claim if result is none { identical(self, old self) }
   claim if result is some(lapse) and old @game is some(before) {
-    lapse.name == before.mover()
-      and @keeps(before.missed())
-      and @is_timed_from(now)
-      and are_screens(lapse.screens, before.missed())
+    lapse.name == before.mover() and match lapse.penalty {
+      :missed_turn(sent) => not before.mover_has_missed()
+        and @keeps(before.missed())
+        and @is_timed_from(now)
+        and are_screens(sent, before.missed())
+      :put_out => before.mover_has_missed() and identical(self, old self)
+    }
   }
 
   if not @is_overdue(now, limit) { return none }
   before = @game else panic("only a turn has a clock")
+  name = before.mover()
+  if before.mover_has_missed() { return Lapse { name, penalty: :put_out } }
+
   current = before.missed()
-  lapse = Lapse { name: before.mover(), screens: screens(@members, current) }
+  messages = screens(@members, current)
   self = settled(@members, current, now)
-  lapse
+  Lapse { name, penalty: :missed_turn(messages) }
 }
 
 pub fn Room.look(self, name: Str) -> Text fails Mistake {

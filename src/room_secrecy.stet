@@ -30,10 +30,9 @@ fn outcome(before: Room, name: Str, request: Request) -> Outcome fails nothing {
     :leave(now) => after.leave(name, now)
     :start(setup, now) => after.start(setup, now)
     :play(move, now) => after.play(name, move, now)
-    :call_time(now, limit) => if after.call_time(now, limit) is some(lapse) {
-      lapse.screens
-    } else {
-      []
+    :call_time(now, limit) => match after.call_time(now, limit) {
+      some(Lapse { penalty: :missed_turn(messages), .. }) => messages
+      else => []
     }
     :look => [Message { to: name, text: after.look(name) }]
     :preview(move) => [Message { to: name, text: after.preview(name, move) }]
@@ -178,12 +177,13 @@ pub proof fn missing_keeps_secrets(
     tells_same(one, other, viewer)
   }
 
+  if a.game is some(x) and b.game is some(y) { game.misses_agree(x, y, viewer) }
   if a.game is some(x)
       and b.game is some(y)
       and a.is_overdue(now, limit)
+      and not x.mover_has_missed()
       and outcome(a, viewer, :call_time(now, limit)) returns one
       and outcome(b, viewer, :call_time(now, limit)) returns other {
-    game.misses_agree(x, y, viewer)
     outcomes_agree(one, other, x.missed(), y.missed(), viewer)
   }
 }
