@@ -8,6 +8,8 @@ A word game for two to four players, served over TCP to any line-by-line client.
 
 The word list has one word on each line, in either case. It needs at least 16 different words of 3 to 7 letters, A to Z, and other lines are skipped. words.txt has about 300.
 
+Each turn has a limit of 120 seconds. For another, add `--turn-seconds N`, with a whole number from 1 to 3600.
+
 Each player connects to that address with a client such as netcat or telnet, and types a name and then `join`. That enters the room `temple`, so if it's full or playing, name another, as in `join crypt`. Once two to four are in a room, any of them types `start`.
 
 ## Playing
@@ -20,6 +22,8 @@ Each player connects to that address with a client such as netcat or telnet, and
 On your turn, drop any letter from the shared bag on an empty square, or wedge a loose tile, and then tilt. Loose tiles slide until they meet a wall, a pillar `###`, a wedged tile `[A]` or each other. Above, `drop T g1 left` would send the C to a1 and stop the T against the A.
 
 You hold four secret targets. Every target that reads across or down after a tilt scores for its holder, whoever tilted. Its tiles then leave the match, and its holder is dealt another. Words of 3 to 7 letters score 3, 6, 10, 15 and 21 points, and the highest score after 15 rounds wins.
+
+If your time runs out, you miss that turn. It counts as one of your 15, and nothing is dropped, tilted, scored or dealt. Miss two of your turns in a row, and you're put out of the room, as if you had typed `leave`.
 
 | Type | To |
 |-|-|

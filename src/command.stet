@@ -24,23 +24,29 @@ const default_room: Name = "temple"
 // `join` alone won't do, since the default room may be full or in a match.
 pub const how_to_open_room = "Type join and a new room name"
 
-pub const help = """
-  Make your secret targets read across or down. On your turn, drop any letter
-  from the bag or wedge a loose tile, and then tilt the floor. Loose tiles slide
-  until they meet a wall, a pillar ###, a wedged tile [A] or each other. Every
-  target that then reads scores for its holder, whoever tilted, and its tiles
-  leave the match. The highest score after {game.last_round} rounds wins.
-
-  rooms              list the rooms that have a seat free
-  join [ROOM]        join a room, or open a new one
-  start              start a match for the 2 to 4 players in your room
-  drop E c3 left     drop an E on c3, and tilt left, right, up or down (l r u d)
-  wedge c3 up        fix the tile on c3 in place, and tilt
-  try MOVE           see what a move would do, without making it
-  look               draw the floor again
-  leave              leave your room, and give up its match
-  help, quit
+pub fn help(turn_seconds: Int) -> Text {
   """
+    Make your secret targets read across or down. On your turn, drop any letter
+    from the bag or wedge a loose tile, and then tilt the floor. Loose tiles slide
+    until they meet a wall, a pillar ###, a wedged tile [A] or each other. Every
+    target that then reads scores for its holder, whoever tilted, and its tiles
+    leave the match. The highest score after {game.last_round} rounds wins.
+
+    Each turn has a limit of {turn_seconds} s, and nothing stops the clock. If it runs out,
+    you miss that turn. Miss two of your turns in a row, and you're out of the
+    match and its room.
+
+    rooms              list the rooms that have a seat free
+    join [ROOM]        join a room, or open a new one
+    start              start a match for the 2 to 4 players in your room
+    drop E c3 left     drop an E on c3, and tilt left, right, up or down (l r u d)
+    wedge c3 up        fix the tile on c3 in place, and tilt
+    try MOVE           see what a move would do, without making it
+    look               draw the floor again
+    leave              leave your room, and give up its match
+    help, quit
+    """
+}
 
 fn parse_square(text: Str) -> Square? {
   [column, row] = text.bytes else return none

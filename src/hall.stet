@@ -14,7 +14,9 @@ const max_rooms_listed = 20
 
 // A turn begins a moment before its screen is sent, which mustn't come out of the player's time.
 const sending_allowance = 50ms
-const turn_limit = 120s + sending_allowance
+
+pub type TurnSeconds = Int where 1 <= it <= 3600
+pub const default_turn_seconds: TurnSeconds = 120
 
 const output_added = tasks.Notify.new()
 
@@ -24,14 +26,21 @@ pub data Outbox { text: Text = "", is_last: Bool = false }
 type Guest { outbox: Outbox = Outbox {}, room: Text? = none }
 
 pub shared port Shared = SharedState<Hall>
-pub type Hall { guests: Table<Text, Guest> = Table(), rooms: Table<Text, Room> = Table() }
+
+pub type Hall {
+  guests: Table<Text, Guest> = Table(),
+  rooms: Table<Text, Room> = Table(),
+  turn_seconds: TurnSeconds = default_turn_seconds,
+}
 
 fn Hall.visit_tables(edit self, edit visitor: Visitor) {
   @guests.visit(edit visitor)
   @rooms.visit(edit visitor)
 }
 
-pub fn new() -> SharedState<Hall> { shared_state.new(Hall {}, Hall.visit_tables) }
+pub fn new(turn_seconds: TurnSeconds) -> SharedState<Hall> {
+  shared_state.new(Hall { turn_seconds }, Hall.visit_tables)
+}
 
 // Wakes a guest's connection when their outbox has something in it.
 pub fn output_for(name: Str) -> tasks.Notify { output_added.derive_from_text(name) }
@@ -67,7 +76,7 @@ pub fn Hall.depart(edit self, edit tx: Tx, name: Str) {
 
 pub fn Hall.obey(edit self, edit tx: Tx, name: Str, order: Command, words: WordList) fails Mistake {
   match order {
-    :help => @tell(edit tx, name, command.help)
+    :help => @tell(edit tx, name, command.help(@turn_seconds))
     :quit => {
       @tell(edit tx, name, "Goodbye.")
       @guests.at_to_edit(name).outbox.is_last = true
@@ -142,25 +151,32 @@ fn Hall.leave(edit self, edit tx: Tx, name: Str, room_name: Str) {
 fn Hall.start(edit self, edit tx: Tx, name: Str, take setup: Setup) {
   room_name = @room_of(name)
   messages = @rooms.at_to_edit(room_name).start(setup, Clock.monotonic())
-  @tell_room(edit tx, room_name, "{name} starts the match.")
+  @tell_room(
+    edit tx,
+    room_name,
+    "{name} starts the match.\nEach turn has a limit of {@turn_seconds} s.",
+  )
   @deliver(edit tx, messages)
 }
+
+fn Hall.time_allowed(self) -> Duration { Duration.from_seconds(@turn_seconds) + sending_allowance }
 
 // The soonest that any turn can run out, counting those that haven't begun yet.
 pub fn Hall.next_deadline(self, now: MonotonicTime) -> MonotonicTime {
   var earliest = now
   @rooms.each((_, room) => if room.turn_began is some(began) { earliest = min(earliest, began) })
-  earliest + turn_limit
+  earliest + @time_allowed()
 }
 
 pub fn Hall.overdue_rooms(self, now: MonotonicTime) -> List<Text> {
-  @rooms.keys_where((_, room) => room.is_overdue(now, turn_limit))
+  @rooms.keys_where((_, room) => room.is_overdue(now, @time_allowed()))
 }
 
 // Does nothing if the room has closed, or has gone on to another turn, since it was found overdue.
 pub fn Hall.call_time(edit self, edit tx: Tx, room_name: Str) {
+  limit = @time_allowed()
   edit room = @rooms.get_to_edit(room_name) else return
-  lapse = room.call_time(Clock.monotonic(), turn_limit) else return
+  lapse = room.call_time(Clock.monotonic(), limit) else return
   @tell_room(edit tx, room_name, "{lapse.name} ran out of time.")
   match lapse.penalty {
     :missed_turn(screens) => @deliver(edit tx, screens)

@@ -5,14 +5,15 @@ import net
 import tasks
 import server/config
 import server/listener
-import ./hall { Shared }
+import ./hall { Shared, TurnSeconds, default_turn_seconds }
 import ./talk
 import ./timekeeper
 import ./word { WordList, min_list_size }
 
 data Options is cli.Cli {
-  listen: net.Address,  // where players connect
-  words: cli.File,      // the word list, with one word on each line
+  listen: net.Address,                               // where players connect
+  words: cli.File,                                   // the word list, with one word on each line
+  turn_seconds: TurnSeconds = default_turn_seconds,  // how long a player has for each turn
 }
 
 fn load_words(file: cli.File) -> WordList {
@@ -29,9 +30,9 @@ fn load_words(file: cli.File) -> WordList {
 }
 
 fn main() {
-  Options { listen: address, words: file } = cli.read<Options>("tilting-floor")
+  Options { listen: address, words: file, turn_seconds } = cli.read<Options>("tilting-floor")
   words = load_words(file)
-  with Shared = hall.new() {
+  with Shared = hall.new(turn_seconds) {
     has_listened = listener.serve(
       address.host,
       address.port,

@@ -17,6 +17,12 @@ fn with_server(scenario: fn()) {
   scenarios.run(main, settings: arguments, files: [("words.txt", shortest_list)], scenario)
 }
 
+fn with_turn_seconds(seconds: Int, scenario: fn()) {
+  number = "{seconds}"
+  settings = arguments + ["--turn-seconds", number[..]]
+  scenarios.run(main, settings: settings, files: [("words.txt", shortest_list)], scenario)
+}
+
 // Sends text on the named connection, which stays open, and returns what arrives within a second.
 fn send(connection: Str, text: Str) -> Text {
   write_bytes(connection, text, 1s).bytes().utf8_lossy()
@@ -96,6 +102,16 @@ test "the server won't start without enough words" with scenarios {
     few = run_command("--listen 127.0.0.1:8090 --words few.txt")
     expect few.exit_code == 2 and few.stderr.contains("needs 16 different words")
     expect run_command("--listen 127.0.0.1:8090 --words missing.txt").exit_code == 1
+  })
+}
+
+test "the server won't start with a bad limit on turns" with scenarios {
+  scenarios.run(main, autostart: false, files: [("words.txt", shortest_list)], () => {
+    for bad in ["0", "3601", "soon", "-1", "1.5", "2s", "99999999999999999999", ""] {
+      refused = run_command("--listen 127.0.0.1:8090 --words words.txt --turn-seconds {bad}")
+      expect refused.exit_code == 2 and refused.stderr.contains("--turn-seconds")
+      expect refused.stdout == ""
+    }
   })
 }
 
@@ -259,6 +275,22 @@ test "when everyone starts, moves or leaves at once, it happens in some one orde
     expect send("di", "rooms\n")
       == "No room is waiting for players. Type join and a new room name to open one.\n"
   })
+}
+
+fn expect_limit_is_told(seconds: Int) {
+  gather("temple", ["ann", "bob"])
+  opening = "ann starts the match.\nEach turn has a limit of {seconds} s.\n"
+  expect send("ann", "start\n").starts_with(opening) and receive("bob").starts_with(opening)
+  expect send("bob", "help\n").contains("Each turn has a limit of {seconds} s, and nothing stops")
+}
+
+test "players are told that a turn has 120 s, if the host gives no limit" with scenarios {
+  with_server(() => expect_limit_is_told(120))
+}
+
+test "players are told the limit that the host gives" with scenarios {
+  seconds = each(1, 2, 3600)
+  with_turn_seconds(seconds, () => expect_limit_is_told(seconds))
 }
 
 test "a player who stops typing loses their turn after two minutes" with scenarios {
