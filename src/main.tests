@@ -1,7 +1,10 @@
 // These tests run the real main on a simulated network and clock.
 import random
 import tasks
-import server/scenarios { checkpoint, close, run_command, send_sigterm, wait, write_bytes }
+import server/scenarios {
+  checkpoint, close, move_clock, run_command, send_sigterm, wait, write_bytes,
+}
+import ./game
 import ./onlooker
 
 const welcome = "Welcome to the Tilting Letter Floor. What's your name?\n"
@@ -407,5 +410,180 @@ test "whatever is typed, a turn ends once, and runs out just when its time is up
       expect began == heard.at or screen.contains("another match") or mover_on(screen) == mover
       expect heard.at - began <= 121s
     }
+  })
+}
+
+// Starts a match in a room of these guests, and returns the first one's screen.
+fn start_match(room: Str, names: [Str]) -> Heard {
+  gather(room, names)
+  listen(names[0], 1s, "start\n")
+}
+
+// Waits for the listener to be told that `late` ran out of time, in the second after `due`.
+fn expect_miss(listener: Str, late: Str, due: Duration) -> Heard {
+  heard = listen(listener, 10s)
+  expect heard.text.starts_with("{late} ran out of time.\n")
+  expect due <= heard.at <= due + 1s
+  heard
+}
+
+test "a missed turn changes only whose turn it is, and a move after it is refused" with scenarios {
+  with_turn_seconds(2, () => {
+    start = start_match("temple", ["ann", "bob"])
+    before = [start.text, listen("bob", 1s).text]
+    after = [expect_miss("ann", "ann", start.at + 2s).text, listen("bob", 1s).text]
+    for seat in 0..2 {
+      first = onlooker.read_view(before[seat].lines()[2..].join("\n"))
+      next = after[seat].strip_prefix("ann ran out of time.\n") else panic("they weren't told")
+      expect first.round == 1 and onlooker.read_view(next) == game.View { ..first, turn: 1 }
+    }
+
+    expect send("ann", some_move(after[0])) == "It isn't your turn.\n"
+  })
+}
+
+test "a player who's put out stays connected, and may join again" with scenarios {
+  with_turn_seconds(2, () => {
+    var heard = start_match("temple", ["ann", "bob"])
+    for round in 1..=2 {
+      moved = listen("ann", 1s, some_move(heard.text))
+      expect moved.text.contains("Round {round} of 15")
+      _ = receive("bob")
+      heard = expect_miss("ann", "bob", moved.at + 2s)
+    }
+
+    expect heard.text.starts_with("bob ran out of time.\nbob leaves temple.\n")
+    expect heard.text.contains("Only one player is left. ann wins!")
+    expect receive("bob") == "bob ran out of time.\nbob leaves temple.\n"
+    expect send("bob", "look\n") == "You aren't in a room. Type join.\n"
+    expect send("bob", "join\n").starts_with("bob joins temple. Here: ann, bob.")
+  })
+}
+
+test "misses that aren't in a row, or in one match, put nobody out" with scenarios {
+  with_turn_seconds(2, () => {
+    var heard = start_match("temple", ["ann", "bob"])
+    for round in 1..=15 {
+      moved = listen("ann", 1s, some_move(heard.text))
+      expect moved.text.contains("Round {round} of 15")
+      screen = receive("bob")
+      if round is 1 | 3 | 15 {
+        heard = expect_miss("ann", "bob", moved.at + 2s)
+      } else {
+        _ = send("bob", some_move(screen))
+        heard = listen("ann", 1s)
+      }
+    }
+
+    expect heard.text.contains("That was the last round.") and heard.text.contains("|  bob ")
+    expect receive("bob") == heard.text
+
+    // Nobody is timed between matches.
+    expect listen("ann", 10s).text == ""
+    next = listen("ann", 1s, "start\n")
+    expect next.text.ends_with("Waiting for bob.\n")
+    missed = expect_miss("ann", "bob", next.at + 2s)
+    expect missed.text.contains("|    bob 0\n") and missed.text.ends_with(move_prompt)
+  })
+}
+
+// Drops a letter that's in the bag on the first pillar that a screen shows.
+fn drop_on_pillar(screen: Str) -> Text {
+  row = screen.lines().first_where(line => line.contains("###")) else panic("no pillar")
+  column = ((row.find('#') else panic("the row has a pillar")) - 3) / 3
+  "{some_move(screen)[..6]} {Char(u8('a' + column))}{row[..1]} down\n"
+}
+
+test "nothing that a player types, short of a move, holds their clock" with scenarios {
+  with_turn_seconds(2, () => {
+    start = start_match("temple", ["ann", "bob"])
+    for (line, answer) in [
+      (Text("look\n"), move_prompt),
+      ("try {some_move(start.text)}", "Nothing has moved.\n"),
+      (drop_on_pillar(start.text), "That square isn't empty.\n"),
+    ] {
+      wait(350ms)
+      expect send("ann", line).ends_with(answer)
+    }
+
+    missed = expect_miss("ann", "ann", start.at + 2s)
+    _ = send("bob", "x".repeat(300))
+    _ = expect_miss("ann", "bob", missed.at + 2s)
+  })
+}
+
+test "a player who isn't reading doesn't hold their clock" with scenarios {
+  with_turn_seconds(2, () => {
+    start = start_match("temple", ["ann", "bob"])
+    moved = listen("ann", 1s, some_move(start.text))
+
+    // The replies are far more than the network holds, and bob stops reading them at once.
+    _ = listen("bob", 1ms, "help\n".repeat(5000))
+    _ = expect_miss("ann", "bob", moved.at + 2s)
+  })
+}
+
+test "a player's leaving starts a new clock only if it was their turn" with scenarios {
+  (leaver, late) = each(("cy", "ann"), ("ann", "bob"))
+  with_turn_seconds(4, () => {
+    start = start_match("temple", ["ann", "bob", "cy"])
+    for name in ["bob", "cy"] { _ = receive(name) }
+    wait(start.at + 2s - now())
+    left = listen(leaver, 1s, "leave\n")
+    expect receive("bob").starts_with("{leaver} leaves temple.\n")
+    _ = expect_miss("bob", late, (if leaver == "ann" { left.at } else { start.at }) + 4s)
+  })
+}
+
+test "a room's clock doesn't outlive it, and a guest who waits isn't timed" with scenarios {
+  with_turn_seconds(4, () => {
+    gather("temple", ["cy"])
+    first = start_match("crypt", ["ann", "bob"])
+    wait(first.at + 2s - now())
+    for line in ["leave\n", "join crypt\n"] {
+      for name in ["ann", "bob"] { _ = send(name, line) }
+    }
+
+    second = listen("ann", 1s, "start\n")
+    expect second.text.ends_with(move_prompt) and second.at < first.at + 4s
+    _ = expect_miss("ann", "ann", second.at + 4s)
+    expect listen("cy", 10s).text == ""
+  })
+}
+
+test "setting the date doesn't change how long a turn is" with scenarios {
+  shift = each(1h, -1h)
+  with_turn_seconds(2, () => {
+    _ = start_match("temple", ["ann", "bob"])
+    move_clock(shift)
+    expect listen("ann", 1800ms).text == ""
+    expect listen("ann", 1s).text.starts_with("ann ran out of time.\n")
+  })
+}
+
+// Has ann move this long after the start. Returns whether the move was made.
+fn race_the_clock(room: Str, delay: Duration) -> Bool {
+  (ann, bob) = ("{room}ann", "{room}bob")
+  start = start_match(room, [ann, bob])
+  _ = receive(bob)
+  wait(start.at + delay - now())
+  (mine, turn) = tasks.all(() => listen(ann, 1s, some_move(start.text)), () => listen(bob, 1s))
+
+  is_made = turn.text.contains("{ann} drops ")
+  for heard in [mine.text, turn.text] {
+    expect heard.count("{ann} drops ") == Int(is_made)
+    expect heard.count("ran out of time.") == Int(not is_made)
+    expect heard.count("Round ") == 1 and heard.contains("Round 1 of 15") and mover_on(heard) == bob
+  }
+
+  expect mine.text.ends_with("It isn't your turn.\n") == not is_made
+  _ = expect_miss(bob, bob, turn.at + 1s)
+  is_made
+}
+
+test "a move that comes just as time runs out is either made or missed" with scenarios {
+  with_turn_seconds(1, () => {
+    made = tasks.map_index(41, i => race_the_clock("r{i}", 900ms + i * 3ms))
+    expect made.has(true) and made.has(false)
   })
 }
