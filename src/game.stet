@@ -107,11 +107,7 @@ pub fn Game.mover(self) -> Text {
 }
 
 // Whether the player whose turn it is ran out of time on their last one.
-pub fn Game.mover_has_missed(self) -> Bool {
-  claim result == @players[@turn].has_missed
-
-  @players[@turn].has_missed
-}
+pub fn Game.mover_has_missed(self) -> Bool { @players[@turn].has_missed }
 
 // How many turns the player in this seat has had.
 spec fn Game.turns_had(self, seat: Int) -> Int { @round - 1 + Int(seat < @turn) }
