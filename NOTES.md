@@ -1,13 +1,7 @@
 # Notes
 
 ## Open questions about the spec
-- **What is "the match's tile supply"?** Taken to be every tile that's still in the match, in the bag or on the floor. It has to hold each letter as many times as the word does.
-- **Where does a dropped tile come from?** The player picks any letter in a shared, open bag. There are no racks.
-- **Does CAT read inside SCATS?** Taken as yes. Words read left to right or top to bottom only.
-- **How does a match end?** The spec doesn't say. It lasts 15 rounds, and the highest score wins.
-- **How secret is a target?** It's never shown, but players may work things out. Nobody else holds your words, or one that reads after a tilt and doesn't score. The open bag is made from 20 of the deck's words, so on a short list it hints at the targets.
-- **Should a guest's comings and goings be limited?** Taken as no. Each is announced, so a stranger can flood a waiting room.
-- **Should every word on the list get used, and hands be even?** Taken as no. Words of 6 and 7 letters are dealt only when shorter ones run out, and a length that's scarce goes to the earlier seats.
+- **Should a guest who's partway through an overlong line be told at once that time ran out?** Taken as no. Their clock runs and the others are told, but their own messages are still held until the line ends.
 
 ## Rules that must always hold
 1. A tilt slides every loose tile as far as it can go, and never past another tile, a pillar or a wedge.
@@ -34,9 +28,19 @@
 - A turn's clock starts when the turn begins, even if that's because someone left, and nothing restarts or holds it. Nobody is timed outside a match.
 - A move counts until the server has called time, about 50 ms after the limit, which allows for sending the player's screen. After that it's answered like any other that's typed then.
 - A second miss in a row goes as if that player had typed `leave` in its place, so it gives up their score even in the last round. They stay connected, and may join again. An accepted move wipes a player's miss, and each match starts with none.
-- Players move in the order that they joined, and the first of those who finish a match goes last in the room's next. Nobody can join during a match.
-- Leaving or hanging up gives up the match and the score. There's no rejoining, and nothing survives a restart.
+- Players move in the order that they joined. Nobody can join during a match.
 - `try` works out of turn too, and shows only the player's own words.
 - Names of guests and rooms are 1 to 16 letters or digits, in any case. There are no passwords. `join` alone joins the room `temple`, and `rooms` lists at most 20. A guest who's turned away is told how to open another room.
 - A mistyped command gets advice, and a line of over 256 bytes is skipped, with that guest's messages held until it ends. Before a name is given, such a line or a minute's silence ends the connection.
 - A guest with more than 64 KB waiting to be sent is disconnected.
+
+## Settled by the owner
+- The match's tile supply is the bag plus the floor. It has to hold each letter as many times as the word does.
+- A dropped tile is any letter in a shared, open bag. There are no racks.
+- CAT reads inside SCATS. Words read left to right or top to bottom only.
+- A match has 15 rounds, and the highest score wins.
+- A target is never shown, but players may work it out from what's public. Nobody else holds your words, or one that reads after a tilt and doesn't score, and on a short list the open bag hints at the targets.
+- Leaving or hanging up gives up the match and the score. There's no rejoining, and a restart loses every match.
+- Joining and leaving aren't limited. Each is announced, so a stranger can flood a waiting room.
+- Any list of 16 usable words is accepted. Words of 6 and 7 letters are dealt only when shorter ones run out, and a length that's scarce goes to the earlier seats.
+- The first of those who finish a match goes last in the room's next, even if the player who went first has left.

@@ -8,6 +8,10 @@ A word game for two to four players, served over TCP to any line-by-line client.
 
 The word list has one word on each line, in either case. It needs at least 16 different words of 3 to 7 letters, A to Z, and other lines are skipped. words.txt has about 300.
 
+Give at least 60 words each of 3, 4 and 5 letters. A short list keeps few secrets, since players can guess each other's targets, and it can end a match early, when someone runs out of them. A lopsided list makes hands uneven: a length that's scarce goes to the earlier seats, and the others get whatever is nearest. Words of 6 and 7 letters are dealt only when shorter ones run out, and hardly ever score.
+
+There are no passwords, and nothing limits joining and leaving. The server is meant for people who trust each other.
+
 Each turn has a limit of 120 seconds. For another, add `--turn-seconds N`, with a whole number from 1 to 3600.
 
 Each player connects to that address with a client such as netcat or telnet, and types a name and then `join`. That enters the room `temple`, so if it's full or playing, name another, as in `join crypt`. Once two to four are in a room, any of them types `start`.

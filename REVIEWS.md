@@ -29,7 +29,7 @@ These passed every proof and test, and a test now catches each. They still aren'
 Of the other gaps that the author named, starting and moving are now proved not to panic. What a word is worth, the length of a new target, which room a guest is in and delivery to the right connection are still only tested. The tests caught a slip in each.
 
 ### For the owner to decide
-The spec is silent on these, so they're unchanged.
+The spec was silent on these. The owner has since given each turn a clock, and settled the rest as they were (NOTES.md).
 1. **A player can stall a match forever.** The others can only leave, and the one who stalled then wins whatever the score. In `temple`, that also blocks a plain `join`. A clock could skip or remove them.
 2. **A dropped connection loses the match,** and anyone may then take the name. A seat could be held for a while.
 3. **A stranger can flood a waiting room.** Repeating `join` and `leave` sent a waiting guest 11 MB, and got one who wasn't reading disconnected. It can't touch a match. Joins could be limited.
