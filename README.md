@@ -50,7 +50,7 @@ NOTES.md has the finer rules, and REVIEWS.md has what reviewers found.
 - Nobody ever holds a target that the tiles in the bag and on the floor can't spell.
 - A target leaves its hand exactly when it scores or can't be spelled any more. A hand has four places and never grows. It starts short, or loses a place, only if the deck has nothing that could be dealt at that moment.
 - No word is dealt twice in a match, or while it reads on the floor. The length of each new target is only tested.
-- What a room writes for you doesn't depend on the deck or on other players' targets, except through which words score, which words you're dealt, and whether someone has run out of targets. That covers the first screen, each turn's report, the notice of a lost target, `look`, `try`, a refused move or `join`, someone leaving and the result. The proof takes the opening floor and bag as given, and says nothing of timing. That the server passes each message to the right connection is only tested.
+- What a room writes for you doesn't depend on the deck or on other players' targets, except through which words score, which words you're dealt, and whether someone has run out of targets. That covers the first screen, each turn's report, the notice of a lost target, `look`, `try`, a refused move or `join`, the screen after a missed turn, someone leaving and the result. The proof takes the opening floor and bag as given, and says nothing of timing. That the server passes each message to the right connection is only tested.
 
 **Turns**
 - A move is accepted exactly when the match is on, it's that player's turn and the move is legal. The turn then goes to the next player, and a refused move changes nothing.
@@ -58,18 +58,24 @@ NOTES.md has the finer rules, and REVIEWS.md has what reviewers found.
 - When someone leaves, the floor, the bag and the deck stay as they were. The others keep their order, scores and targets, and none of them gains or loses a turn unless the match ends.
 - A match ends exactly when one player is left, everyone has had all their turns, a player has no target, the bag is empty or the floor is full. The winners are those with the highest score. Announcing the reason and the winners is only tested.
 
+**The clock**
+- A room has a clock exactly while a match is on. It starts afresh when the match starts, a move is accepted, a turn is missed or the player whose turn it is leaves. A refused move, a `join` or another player's leaving doesn't touch it.
+- Given the time and the limit, a room says that a player has run out of time exactly when it's their turn and it has lasted that long. Giving it the right time and limit, and asking within a second, are only tested.
+- A missed turn counts as one of that player's turns and passes to the next player. The floor, the bag, the deck, every score and every hand stay as they were.
+- A room asks for a player who runs out of time to be put out exactly when they missed their previous turn of that match too. Making them leave, and the line about time, are only tested.
+
 **Rooms**
 - A room has at most four members, all different. While a match is on they're its players, in the same order, and each has a message written for them at every move. When it ends, the first of those who are left goes last.
 - A room lets a guest join exactly when it has a free seat and no match, and starts a match exactly when it has none and at least two members. Asking to join never starts, changes or ends a match.
-- A room's own code can't panic when a member starts a match, moves, leaves, looks or tries a move. That leaves out laying out the match, and the code that calls a room.
+- A room's own code can't panic when a member starts a match, moves, leaves, looks, tries a move or runs out of time. That leaves out laying out the match, and the code that calls a room.
 
 ## What's checked at run time
 That a guest who leaves a room, looks or tries a move is one of its members, that one who joins isn't, and that the word list is long enough.
 
 ## What's only tested
-Reading the word list and commands, laying out and shuffling a match, drawing, what `try` shows, which room each guest is in, the advice that guests are given, delivering messages, and players who act at once or hang up. src/hall.tests has six guests act at random and checks what each of them hears, and plays two matches side by side that differ only in one hand. test/crowd.py plays 50 matches at once on the built server, with a list of half a million lines.
+Reading the options, the word list and commands, laying out and shuffling a match, drawing, what `try` shows, which room each guest is in, the advice that guests are given, delivering messages, and players who act at once or hang up. src/hall.tests has six guests act at random and checks what each of them hears, and plays two matches side by side that differ only in one hand. test/crowd.py plays 50 matches at once on the built server, with a list of half a million lines. src/main.tests times every turn of matches in which players type anything or nothing, and test/clock.py races a move against the real clock in 200 rooms at once.
 
 ## Where things are
-In src/, the rules are lane, floor, reading, move, dealing, setup and game, and they use no ports. screen draws, and command parses. room keeps a match private, and writes what each member is told of it. hall is the state that connections share, and talk serves one connection.
+In src/, the rules are lane, floor, reading, move, dealing, setup and game, and they use no ports. screen draws, and command parses. room keeps a match private, and writes what each member is told of it. hall is the state that connections share, talk serves one connection, and timekeeper ends the turns whose time is up.
 
 game_secrecy and room_secrecy prove that targets stay secret, and src/proofs/ has the lemmas about a tilt.
