@@ -1,7 +1,7 @@
 # Notes
 
 ## Open questions about the spec
-- **Should a guest who's partway through an overlong line be told at once that time ran out?** Taken as no. Their clock runs and the others are told, but their own messages are still held until the line ends.
+None.
 
 ## Rules that must always hold
 1. A tilt slides every loose tile as far as it can go, and never past another tile, a pillar or a wedge.
@@ -14,6 +14,9 @@
 8. No turn lasts more than a second past the limit, and nobody loses a turn before their time is up.
 9. Each turn ends once, by a move, a miss or leaving, even when a move arrives just as time runs out.
 10. A missed turn leaves the floor, the bag, every score and every hand as they were, and shows nobody a target of another's.
+11. A computer doesn't cheat. Its moves, and hints, depend on nothing that a person in that seat couldn't see: never on another's targets, or on words yet to be dealt.
+12. A computer moves only on its own turn, exactly once, and legally. It never passes up the most points that it could score on that move.
+13. No room or match is ever left with only computers in it.
 
 ## Other rules
 - The floor is 7 by 7. It starts with 5 pillars, none on an edge, and 10 loose tiles, none side by side.
@@ -24,13 +27,20 @@
 - There's no limit on wedges. A wedged tile counts in words, and stays until one claims it.
 - A tilt may move nothing. A word counts only after the tilt, and tiles don't slide into the gap that it leaves until the next one.
 - A target that reads in two places scores once, and loses the tiles of both.
-- A match ends at once if the bag is empty, the floor is full, a player has no target or one player is left. Players who tie share the win.
-- A turn's clock starts when the turn begins, even if that's because someone left, and nothing restarts or holds it. Nobody is timed outside a match.
+- A match ends at once if the bag is empty, the floor is full, a player has no target, one player is left or no person is. Players who tie share the win.
+- A person's clock starts when their turn begins, even if that's because someone left, and nothing restarts or holds it. Nobody is timed outside a match, and a computer never is.
 - A move counts until the server has called time, about 50 ms after the limit, which allows for sending the player's screen. After that it's answered like any other that's typed then.
 - A second miss in a row goes as if that player had typed `leave` in its place, so it gives up their score even in the last round. They stay connected, and may join again. An accepted move wipes a player's miss, and each match starts with none.
 - Players move in the order that they joined. Nobody can join during a match.
 - `try` works out of turn too, and shows only the player's own words.
 - Names of guests and rooms are 1 to 16 letters or digits, in any case. There are no passwords. `join` alone joins the room `temple`, and `rooms` lists at most 20. A guest who's turned away is told how to open another room.
+- A computer is seated last, and counts as a player in every way. Its name is its level, a hyphen and the lowest number that gives a name unused in that room, so no person can have it.
+- `bot` and `dismiss` are refused, in this order, for a level other than easy or hard, outside a room, during a match, and for a full room or a name that's no computer's there.
+- A guest who's alone in a room is told of `bot` when they join it, and when they type `start`.
+- A computer moves within a second, however the turn came to it, and its work doesn't hold up people in other rooms.
+- When no move scores for it, easy makes any legal move, and hard works toward its words. With words.txt and two players, hard beats easy in at least two matches out of three, and averages at least 12 points.
+- `hint` gives a move that hard could make in the player's seat. It changes nothing, doesn't touch the clock and is shown to nobody else. It's refused as `look` is, then if another person is in the match, and then out of turn.
+- When a room's last person goes, in any way, its match ends with no further move, its computers go and it closes. Otherwise computers stay for the next match, which a person has to start.
 - A mistyped command gets advice, and a line of over 256 bytes is skipped, with that guest's messages held until it ends. Before a name is given, such a line or a minute's silence ends the connection.
 - A guest with more than 64 KB waiting to be sent is disconnected.
 
@@ -44,3 +54,5 @@
 - Joining and leaving aren't limited. Each is announced, so a stranger can flood a waiting room.
 - Any list of 16 usable words is accepted. Words of 6 and 7 letters are dealt only when shorter ones run out, and a length that's scarce goes to the earlier seats.
 - The first of those who finish a match goes last in the room's next, even if the player who went first has left.
+- A guest who's partway through an overlong line has their messages held until it ends, even the one that says their time ran out.
+- The 50 ms allowance on a turn stays, and so does losing your score by a second miss in round 15.
