@@ -1,0 +1,117 @@
+// How a computer picks a move. It's given only its own seat's View, and uses no ports.
+import random
+import ./floor { Direction, Floor, Square, side }
+import ./game { View, points }
+import ./move { Action, Move, is_legal }
+import ./reading { is_on }
+
+// What a player sees on their turn. The view is private, so that the code that passes a position
+// around can't read the targets.
+pub type Position { view: View }
+  claim can_drop(@view)
+
+pub spec fn can_drop(view: View) -> Bool {
+  view.bag.size > 0 and any row in 0..side {
+    any column in 0..side { view.floor.rows[row][column] is :empty }
+  }
+}
+
+pub fn Position.new(take view: View) -> Position {
+  proved require can_drop(view)
+
+  Position { view }
+}
+
+// A move, and the position that it was chosen for.
+pub type Choice { pub readonly position: Position, pub readonly move: Move }
+  claim is_best(@move, @position.view)
+
+// The move is legal, and no legal move scores its player more.
+pub spec fn is_best(move: Move, view: View) -> Bool {
+  is_legal(move, view.floor, view.bag) and every other: Move {
+    if is_legal(other, view.floor, view.bag) { worth(other, view) <= worth(move, view) }
+  }
+}
+
+spec fn worth(move: Move, view: View) -> Int {
+  if move.placed(view.floor, view.bag) returns placed {
+    view.targets
+      .filter(word => is_on(placed.tilted(move.direction), word))
+      .sum(word => points(word))
+  } else {
+    0
+  }
+}
+
+pub fn Position.choose(self) -> Choice {
+  claim result.position == self
+
+  moves = legal_moves(@view)
+  best = moves.max_by(move => gain(move, @view)) else panic("a tile can be dropped")
+  Choice { position: self, move: if gain(best, @view) > 0 { best } else { any_of(moves, @view) } }
+}
+
+fn legal_moves(view: View) -> List<Move> {
+  claim every move: Move { result.has(move) == is_legal(move, view.floor, view.bag) }
+
+  drops = Set.of(view.bag).keys().map(letter => Action.drop(letter))
+  var moves = List<Move>()
+  for row in 0..side {
+    invariant every move: Move {
+      moves.has(move) == (move.square.row < row and is_legal(move, view.floor, view.bag))
+    }
+
+    for column in 0..side {
+      invariant every move: Move {
+        moves.has(move)
+          == (comes_before(move.square, row, column) and is_legal(move, view.floor, view.bag))
+      }
+
+      square = Square { row, column }
+      match view.floor.at(square) {
+        :empty => moves.extend(moves_on(square, drops))
+        :loose(_) => moves.extend(moves_on(square, [:wedge]))
+        :pillar | :wedged(_) => {}
+      }
+    }
+  }
+
+  moves
+}
+
+spec fn comes_before(square: Square, row: Int, column: Int) -> Bool {
+  square.row < row or (square.row == row and square.column < column)
+}
+
+fn moves_on(square: Square, actions: [Action]) -> List<Move> {
+  claim every move: Move {
+    result.has(move) == (move.square == square and actions.has(move.action))
+  }
+
+  actions.flat_map(action => Direction.all.map(direction => Move { action, square, direction }))
+}
+
+fn floor_after(move: Move, view: View) -> Floor {
+  proved require is_legal(move, view.floor, view.bag)
+
+  placed = move.placed(view.floor, view.bag) catch _ { panic("the move is legal") }
+  placed.tilted(move.direction)
+}
+
+// The points that the move would score for its player.
+fn gain(move: Move, view: View) -> Int {
+  proved require is_legal(move, view.floor, view.bag)
+  claim result == worth(move, view)
+
+  tilted = floor_after(move, view)
+  view.targets.filter(word => reading.reads(tilted, word)).sum(word => points(word))
+}
+
+// The seed is made of things that everyone sees, so it can't give away a target or a later deal.
+fn any_of(moves: [Move], view: View) -> Move {
+  proved require moves.size > 0
+  claim moves.has(result)
+
+  var rng = random.new(i128(view.round) * moves.size + view.bag.sum(letter => Int(letter)))
+  moves[rng.below(moves.size)]
+}

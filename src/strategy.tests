@@ -1,0 +1,83 @@
+import ./bot
+import ./game { Game, Standing }
+import ./onlooker { words_in }
+import ./setup { Setup }
+import ./sketch { letters, sketch, square }
+import ./word { WordList }
+
+fn view_of(rows: Str, bag: Str, targets: Str) -> View {
+  View {
+    floor: sketch(rows),
+    bag: letters(bag),
+    standings: [Standing { name: "ann", score: 0 }, Standing { name: "bob", score: 0 }],
+    turn: 0,
+    round: 1,
+    targets: words_in(targets),
+  }
+}
+
+test "a computer takes the most points, and not the first word that it finds" {
+  (targets, claimed) = each(("CAT OIL STAR OCEAN", "STAR"), ("CAT TAR STAR OCEAN", "TAR STAR"))
+  view = view_of("CA .#...# .# STA . .#...#", "EILNORT", targets)
+  move = Position(view).choose().move
+  expect move.action == :drop('R')
+  expect view.targets.filter(word => reading.reads(floor_after(move, view), word))
+    == words_in(claimed)
+}
+
+test "a computer wedges a tile when only that scores" {
+  view = view_of("..C .#.A.# .#.T . . .#...#", "EILNORS", "CAT OIL LION STONE")
+  expect Position(view).choose().move
+    == Move { action: :wedge, square: square("c1"), direction: :left }
+}
+
+test "a computer drops a letter that it has no use for, if that pushes a word into line" {
+  view = view_of(".c ...A .t", "X", "CAT")
+  expect Position(view).choose().move.action == :drop('X')
+  expect gain(Position(view).choose().move, view) == 3
+}
+
+test "a computer has a move when there's one tile for one square" {
+  view = view_of("#######\n".repeat(6) + "###cat.", "X", "ACT")
+  move = Position(view).choose().move
+  expect move.action == :drop('X') and move.square == square("g7")
+}
+
+const word_file: [u8] = embed "../words.txt"
+const word_list = WordList.parse(word_file)
+
+// Plays the move for real, and returns the points that its player got, unless it's refused.
+fn points_from(current: Game, move: Move) -> Int? {
+  turn = current.played(current.mover(), move) catch _ { return none }
+  seat = current.view(current.mover()).turn
+  turn.report.claimed[seat].sum(word => points(word))
+}
+
+// Whatever a player could type, legal or not.
+fn all_moves() -> List<Move> {
+  actions = [Action.wedge] + letters("ABCDEFGHIJKLMNOPQRSTUVWXYZ").map(each => Action.drop(each))
+  List.filled_by(actions.size * side * side * 4, i => Move {
+    action: actions[i / 4 / side / side],
+    square: Square { row: i / 4 / side % side, column: i / 4 % side },
+    direction: Direction.all[i % 4],
+  })
+}
+
+test "no move that the match accepts scores more than a computer's" {
+  var rng = random.new(1), scored = 0
+  for _ in 0..3 {
+    var current = Game(["ann", "bob"], Setup.random(word_list, edit rng))
+    while current.ending() is none {
+      view = current.view(current.mover())
+      if view.round % 3 == 0 {
+        most = all_moves().filter_map(move => points_from(current, move)).max()
+        expect points_from(current, Position(view).choose().move) == most
+        scored += most else 0
+      }
+
+      current = current.played(current.mover(), bot.choose(view, edit rng, 20)).after
+    }
+  }
+
+  expect scored > 0
+}
