@@ -1,13 +1,16 @@
 // How a computer picks a move. It's given only its own seat's View, and uses no ports.
 import random
+import ./computer { Level }
 import ./floor { Direction, Floor, Square, side }
 import ./game { View, points }
+import ./lane { Cell }
 import ./move { Action, Move, is_legal }
 import ./reading { is_on }
+import ./word { Word }
 
-// What a player sees on their turn. The view is private, so that the code that passes a position
-// around can't read the targets.
-pub type Position { view: View }
+// What a player sees on their turn, and how well to play it. The view is private, so that the code
+// that passes a position around can't read the targets.
+pub type Position { level: Level, view: View }
   claim can_drop(@view)
 
 pub spec fn can_drop(view: View) -> Bool {
@@ -16,10 +19,10 @@ pub spec fn can_drop(view: View) -> Bool {
   }
 }
 
-pub fn Position.new(take view: View) -> Position {
+pub fn Position.new(level: Level, take view: View) -> Position {
   proved require can_drop(view)
 
-  Position { view }
+  Position { level, view }
 }
 
 // A move, and the position that it was chosen for.
@@ -48,7 +51,14 @@ pub fn Position.choose(self) -> Choice {
 
   moves = legal_moves(@view)
   best = moves.max_by(move => gain(move, @view)) else panic("a tile can be dropped")
-  Choice { position: self, move: if gain(best, @view) > 0 { best } else { any_of(moves, @view) } }
+  if gain(best, @view) > 0 { return Choice { position: self, move: best } }
+
+  move = match @level {
+    :easy => any_of(moves, @view)
+    :hard => most_promising(moves, @view)
+  }
+
+  Choice { position: self, move }
 }
 
 fn legal_moves(view: View) -> List<Move> {
@@ -114,4 +124,48 @@ fn any_of(moves: [Move], view: View) -> Move {
 
   var rng = random.new(i128(view.round) * moves.size + view.bag.sum(letter => Int(letter)))
   moves[rng.below(moves.size)]
+}
+
+// The move that leaves the player's targets nearest to reading.
+fn most_promising(moves: [Move], view: View) -> Move {
+  proved require moves.size > 0 and every move in moves { is_legal(move, view.floor, view.bag) }
+  claim moves.has(result)
+
+  moves.max_by(move => {
+    if move.action is :drop(letter) and not view.targets.any(word => word.has(letter)) {
+      return 0.0
+    }
+
+    tilted = floor_after(move, view)
+    view.targets.sum(word => promise(tilted, word))
+  }) else panic("there's a move")
+}
+
+// This falls steeply with each missing letter, since it's better to finish one word than to begin
+// several.
+fn promise(tilted: Floor, word: Word) -> F64 {
+  var least = F64.infinity()
+  for line in 0..side {
+    for start in 0..=side - word.size {
+      var across = 0.0, down = 0.0
+      for i, letter in word.bytes {
+        across += effort(tilted.rows[line][start + i], letter)
+        down += effort(tilted.rows[start + i][line], letter)
+      }
+
+      least = min(least, min(across, down))
+    }
+  }
+
+  F64(points(word)) / (1.0 + least).powi(3)
+}
+
+// Roughly how many turns it takes to get a letter onto a square that holds this.
+fn effort(cell: Cell, letter: u8) -> F64 {
+  match cell {
+    :loose(held) | :wedged(held) if held == letter => 0.0
+    :empty => 1.0
+    :loose(_) => 1.2
+    :pillar | :wedged(_) => F64.infinity()
+  }
 }

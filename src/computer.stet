@@ -1,0 +1,3 @@
+// The levels of computer players, and their names.
+
+pub type Level = easy | hard
