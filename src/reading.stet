@@ -76,6 +76,8 @@ pub fn reads(floor: Floor, word: Word) -> Bool {
 
   for row in 0..side {
     for column in 0..side {
+      // A computer asks this thousands of times a turn, and few squares could begin the word.
+      if floor.rows[row][column].letter() != word[0] { continue }
       if reads_across(floor, word, row, column) or reads_down(floor, word, row, column) {
         return true
       }
