@@ -14,7 +14,7 @@ There are no passwords, and nothing limits joining and leaving. The server is me
 
 Each turn has a limit of 120 seconds. For another, add `--turn-seconds N`, with a whole number from 1 to 3600.
 
-Each player connects to that address with a client such as netcat or telnet, and types a name and then `join`. That enters the room `temple`, so if it's full or playing, name another, as in `join crypt`. Once two to four are in a room, any of them types `start`.
+Each player connects to that address with a client such as netcat or telnet, and types a name and then `join`. That enters the room `temple`, so if it's full or playing, name another, as in `join crypt`. Once two to four are in a room, any of them types `start`. Someone who's alone can type `bot` first, to play against a computer.
 
 ## Playing
         a  b  c  d  e  f  g
@@ -36,6 +36,8 @@ If your time runs out, you miss that turn. It counts as one of your 15, and noth
 | `try drop E c3 left` | see what a move would do, without making it |
 | `look` | draw the floor again |
 | `rooms`, `join crypt`, `start`, `leave` | list the rooms with a free seat, join or open one, start its match, or leave it |
+| `bot easy`, `bot hard` | seat a computer in your room, between matches (`bot` alone is easy) |
+| `dismiss easy-1` | remove that computer, between matches |
 | `help`, `quit` | read the rules, or hang up |
 
 NOTES.md has the finer rules, and REVIEWS.md has what reviewers found.

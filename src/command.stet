@@ -1,4 +1,5 @@
 // The lines that a guest can type.
+import ./computer { Level }
 import ./floor { Direction, Index, Square }
 import ./game
 import ./lane { Letter }
@@ -11,6 +12,8 @@ pub type Command =
   | rooms
   | join(Name)
   | leave
+  | bot(Level)
+  | dismiss(Text)
   | start
   | look
   | play(Move)
@@ -23,6 +26,8 @@ const default_room: Name = "temple"
 
 // `join` alone won't do, since the default room may be full or in a match.
 pub const how_to_open_room = "Type join and a new room name"
+
+pub const how_to_add_computer = "Type bot to add a computer player."
 
 pub fn help(turn_seconds: Int) -> Text {
   """
@@ -38,6 +43,8 @@ pub fn help(turn_seconds: Int) -> Text {
 
     rooms              list the rooms that have a seat free
     join [ROOM]        join a room, or open a new one
+    bot [easy|hard]    seat a computer player in your room (easy, if you don't say)
+    dismiss NAME       remove a computer player, between matches
     start              start a match for the 2 to 4 players in your room
     drop E c3 left     drop an E on c3, and tilt left, right, up or down (l r u d)
     wedge c3 up        fix the tile on c3 in place, and tilt
@@ -85,6 +92,10 @@ pub fn parse(line: [u8]) -> Command? fails Mistake {
     ["quit"] => :quit
     ["rooms"] => :rooms
     ["leave"] => :leave
+    ["bot"] => :bot(:easy)
+    ["bot", typed] if Level.from_name(typed) is some(level) => :bot(level)
+    ["bot", ..] => fail Mistake { advice: "A computer is easy or hard." }
+    ["dismiss", ..] => :dismiss(words[1..].join(" "))
     ["start"] => :start
     ["look"] => :look
     ["drop" | "wedge", ..] => :play(parse_move(words))

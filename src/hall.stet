@@ -3,6 +3,7 @@ import random
 import shared_state { SharedState, Table, Tx, Visitor }
 import tasks
 import ./command { Command, Mistake }
+import ./computer { is_person }
 import ./game { min_players }
 import ./name { Name }
 import ./room { Message, Room }
@@ -84,6 +85,16 @@ pub fn Hall.obey(edit self, edit tx: Tx, name: Str, order: Command, words: WordL
     :rooms => @tell(edit tx, name, @room_list())
     :join(room) => @join(edit tx, name, room)
     :leave => @leave(edit tx, name, @room_of(name))
+    :bot(level) => {
+      room = @room_of(name)
+      seated = @rooms.at_to_edit(room).seat_computer(level)
+      @announce_joining(edit tx, seated, room)
+    }
+    :dismiss(dismissed) => {
+      room = @room_of(name)
+      @rooms.at_to_edit(room).dismiss(dismissed)
+      @announce_leaving(edit tx, dismissed, room)
+    }
     :start => {
       var rng = random.new(Random.bytes(8).load_le64(0))
       @start(edit tx, name, Setup.random(words, edit rng))
@@ -102,11 +113,14 @@ fn Hall.room_of(self, name: Str) -> Text {
 }
 
 fn Hall.tell_room(edit self, edit tx: Tx, room_name: Str, lines: Str) {
-  for member in copy @rooms.at(room_name).members { @tell(edit tx, member, lines) }
+  @deliver(edit tx, @rooms.at(room_name).members.map(to => Message { to, text: lines }))
 }
 
+// A computer isn't a guest, and has no outbox.
 fn Hall.deliver(edit self, edit tx: Tx, messages: [Message]) {
-  for message in messages { @tell(edit tx, message.to, message.text) }
+  for message in messages {
+    if is_person(message.to) { @tell(edit tx, message.to, message.text) }
+  }
 }
 
 fn Hall.room_list(self) -> Text {
@@ -126,21 +140,28 @@ fn Hall.join(edit self, edit tx: Tx, name: Str, room_name: Name) {
     fail Mistake { advice: "You're in {current} already. Type leave first." }
   }
 
-  edit room = @rooms.get_or_insert(room_name, Room())
-  room.join(name)
-  hint = if room.members.size < min_players {
-    "Waiting for players."
+  @rooms.get_or_insert(room_name, Room()).join(name)
+  @guests.at_to_edit(name).room = room_name
+  @announce_joining(edit tx, name, room_name)
+}
+
+fn Hall.announce_joining(edit self, edit tx: Tx, name: Str, room_name: Str) {
+  members = @rooms.at(room_name).members
+  advice = if members.size < min_players {
+    "Waiting for players.\n{command.how_to_add_computer}"
   } else {
     "Type start to play."
   }
 
-  news = "{name} joins {room_name}. Here: {room.members.join(", ")}. {hint}"
-  @guests.at_to_edit(name).room = room_name
-  @tell_room(edit tx, room_name, news)
+  @tell_room(edit tx, room_name, "{name} joins {room_name}. Here: {members.join(", ")}. {advice}")
+}
+
+fn Hall.announce_leaving(edit self, edit tx: Tx, name: Str, room_name: Str) {
+  @tell_room(edit tx, room_name, "{name} leaves {room_name}.")
 }
 
 fn Hall.leave(edit self, edit tx: Tx, name: Str, room_name: Str) {
-  @tell_room(edit tx, room_name, "{name} leaves {room_name}.")
+  @announce_leaving(edit tx, name, room_name)
   @guests.at_to_edit(name).room = none
   edit room = @rooms.at_to_edit(room_name)
   messages = room.leave(name, Clock.monotonic())

@@ -289,7 +289,7 @@ fn Hall.expect_rooms_in_order(self) {
     expect rooms.size <= 1 and rooms.first() == @guests.at(name).room
   }
 
-  expect not @rooms.any((_, room) => room.members.is_empty())
+  expect not @rooms.any((_, room) => not room.members.any(member => crowd.has(member)))
 }
 
 // Has the crowd act at random. Returns how many targets scored, and how many were lost.

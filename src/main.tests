@@ -11,6 +11,8 @@ const welcome = "Welcome to the Tilting Letter Floor. What's your name?\n"
 
 const move_prompt = "Your turn: drop LETTER SQUARE TILT, or wedge SQUARE TILT.\n"
 
+const bot_advice = "Type bot to add a computer player.\n"
+
 const shortest_list =
   "ant art ear eat net rat sea ten east nest rest star earns stare tears treat".replace(" ", "\n")
 
@@ -194,7 +196,7 @@ fn some_move(screen: Str) -> Text {
 test "two players play a match to its end, and the other goes first in the next" with scenarios {
   with_server(() => {
     gather("temple", ["ann"])
-    expect send("ann", "start\n") == "Wait for another player to join.\n"
+    expect send("ann", "start\n") == "Wait for another player to join.\n{bot_advice}"
     expect send("ann", "look\n") == "No match is on. Type start to begin one.\n"
     gather("temple", ["bob"])
     expect send("bob", "start\n").ends_with("Waiting for ann.\n")
@@ -585,5 +587,80 @@ test "a move that comes just as time runs out is either made or missed" with sce
   with_turn_seconds(1, () => {
     made = tasks.map_index(41, i => race_the_clock("r{i}", 900ms + i * 3ms))
     expect made.has(true) and made.has(false)
+  })
+}
+
+test "computers are seated, named, listed and dismissed" with scenarios {
+  with_server(() => {
+    for name in ["ann", "bob"] { arrive(name) }
+    expect send("ann", "join\n")
+      == "ann joins temple. Here: ann. Waiting for players.\n{bot_advice}"
+    expect send("ann", "bot\n") == "easy-1 joins temple. Here: ann, easy-1. Type start to play.\n"
+    expect send("ann", "bot hard\nBOT EASY\n")
+      .ends_with("easy-2 joins temple. Here: ann, easy-1, hard-1, easy-2. Type start to play.\n")
+    expect send("ann", "bot\n") == "This room is full.\n"
+    expect send("bob", "join\n")
+      == "That room is full. Type join and a new room name to open another.\n"
+
+    expect send("ann", "dismiss easy-1\n") == "easy-1 leaves temple.\n"
+    expect send("bob", "rooms\n") == "temple: ann, hard-1, easy-2\n"
+    expect send("ann", "bot\n")
+      .starts_with("easy-1 joins temple. Here: ann, hard-1, easy-2, easy-1.")
+    expect send("bob", "join crypt\nbot\n").contains("easy-1 joins crypt. Here: bob, easy-1.")
+  })
+}
+
+test "bot and dismiss are refused, with the first reason that applies" with scenarios {
+  with_server(() => {
+    arrive("cy")
+    for line in ["bot medium\n", "bot easy hard\n"] {
+      expect send("cy", line) == "A computer is easy or hard.\n"
+    }
+
+    for line in ["bot\n", "dismiss easy-1\n", "dismiss\n"] {
+      expect send("cy", line) == "You aren't in a room. Type join.\n"
+    }
+
+    gather("temple", ["ann", "bob"])
+    _ = send("ann", "bot\n")
+    for line in ["dismiss bob\n", "dismiss hard-1\n", "dismiss\n", "dismiss easy-1 now\n"] {
+      expect send("ann", line) == "There's no computer of that name here.\n"
+    }
+
+    _ = send("ann", "bot\nstart\n")
+    for line in ["bot\n", "dismiss easy-1\n", "dismiss bob\n"] {
+      expect send("ann", line) == "The match has started already.\n"
+    }
+
+    expect send("ann", "bot medium\n") == "A computer is easy or hard.\n"
+    expect send("new", "easy-1\n")
+      == "{welcome}A name is 1 to 16 letters or digits. What's your name?\n"
+  })
+}
+
+test "computers stay while any person does, and go with the last" with scenarios {
+  is_playing = each(false, true)
+  with_server(() => {
+    gather("temple", ["ann", "easy"])
+    _ = send("ann", "bot\nbot hard\n")
+    expect send("easy", "dismiss HARD-1\n").ends_with("hard-1 leaves temple.\n")
+    if is_playing { _ = send("ann", "start\n") }
+    _ = send("ann", "leave\n")
+    expect receive("easy").ends_with(if is_playing { move_prompt } else { "ann leaves temple.\n" })
+    expect send("easy", "leave\n") == "easy leaves temple.\n"
+    expect send("ann", "rooms\n").starts_with("No room is waiting")
+    expect send("ann", "join\n").starts_with("ann joins temple. Here: ann. Waiting")
+  })
+}
+
+test "only one of those who go for the last seat at once, for a computer or not, gets it"
+    with scenarios {
+  with_server(() => {
+    gather("temple", ["ann", "bob", "cy"])
+    arrive("di")
+    lines = [("ann", "bot\n"), ("bob", "bot hard\n"), ("di", "join\n")]
+    replies = simulate(only: [], () => tasks.map(lines, ((name, line)) => send(name, line)))
+    expect replies.count(reply => reply.contains("room is full.")) == 2
+    expect receive("cy").count("joins temple.") == 1
   })
 }

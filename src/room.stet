@@ -1,7 +1,8 @@
 // One room: who is in it, their match, and what each of them is told of it.
 part room_secrecy
 
-import ./command { Mistake, how_to_open_room }
+import ./command { Mistake, how_to_add_computer, how_to_open_room }
+import ./computer { Level, is_person }
 import ./game { Game, Turn, deals_same, looks_same, max_players, min_players }
 import ./move { Move, Refusal }
 import ./screen
@@ -16,11 +17,17 @@ pub type Room {
   claim can_sit_together(@members)
   // A match's players are the members, in the same order, and a match that's over is put away.
   claim if @game is some(current) { current.names() == @members and current.ending() is none }
-  // Every turn has a clock, and no clock outlasts its match.
-  claim (@turn_began is none) == (@game is none)
+  // Every person's turn has a clock. A computer's has none, and no clock outlasts its match.
+  claim (@turn_began is not none) == (@game is some(current) and is_person(current.mover()))
+  // Computers are never left by themselves.
+  claim @members.is_empty() or has_person(@members)
 
 spec fn can_sit_together(names: [Text]) -> Bool {
   names.size <= max_players and names.all_distinct(name => name)
+}
+
+spec fn has_person(names: [Text]) -> Bool {
+  any name in names { is_person(name) }
 }
 
 pub data Message { to: Text, text: Text }
@@ -47,9 +54,9 @@ spec fn Room.keeps(self, current: Game) -> Bool {
   }
 }
 
-// If a match is on, its current turn is timed from this moment.
+// If it's a person's turn, it's timed from this moment.
 spec fn Room.is_timed_from(self, began: MonotonicTime?) -> Bool {
-  @game is none or @turn_began == began
+  if @game is some(current) and is_person(current.mover()) { @turn_began == began }
 }
 
 pub fn Room.new() -> Room { Room {} }
@@ -57,7 +64,7 @@ pub fn Room.new() -> Room { Room {} }
 pub fn Room.has_free_seat(self) -> Bool { @game is none and @members.size < max_players }
 
 pub fn Room.join(edit self, name: Str) fails Mistake {
-  require not @members.has(name)
+  require not @members.has(name), is_person(name)
   claim succeeds == (old @game is none and old @members.size < max_players)
   claim @members == if succeeds { old @members + [name] } else { old @members }
   claim @game == old @game and @turn_began == old @turn_began
@@ -73,17 +80,49 @@ pub fn Room.join(edit self, name: Str) fails Mistake {
   @members.push(name)
 }
 
-// Returns what those who stay are shown of their match, if one was on.
+// Returns the computer's name.
+pub fn Room.seat_computer(edit self, level: Level) -> Text fails Mistake {
+  require not @members.is_empty()
+  claim succeeds == (old @game is none and old @members.size < max_players)
+  claim if succeeds { @members == old @members + [result] } else { @members == old @members }
+  claim @game == old @game and @turn_began == old @turn_began
+
+  @check_between_matches()
+  if not @has_free_seat() { fail Mistake { advice: "This room is full." } }
+
+  name = computer.new_name(level, @members)
+  @members.push(name)
+  name
+}
+
+pub fn Room.dismiss(edit self, name: Str) fails Mistake {
+  claim succeeds == (old @game is none and (old @members).has(name) and not is_person(name))
+  claim @members
+    == if succeeds { (old @members).filter(each => each != name) } else { old @members }
+  claim @game == old @game and @turn_began == old @turn_began
+
+  @check_between_matches()
+  if is_person(name) or not @members.has(name) {
+    fail Mistake { advice: "There's no computer of that name here." }
+  }
+
+  @members.retain(each => each != name)
+}
+
+// Returns what those who stay are shown of their match, if one was on. The computers go with the
+// last person, and so does the match.
 pub fn Room.leave(edit self, name: Str, now: MonotonicTime) -> List<Message> {
   require @members.has(name)
+  spec stays_open = any each in (old @members) { each != name and is_person(each) }
   claim every each: Text {
-    @members.has(each) == ((old @members).has(each) and each != name)
+    @members.has(each) == (stays_open and (old @members).has(each) and each != name)
   }
 
   claim never panics
-  claim match old @game {
-    some(before) => @keeps(before.without(name)) and are_screens(result, before.without(name))
-    none => @game is none and result.is_empty()
+  claim if stays_open and old @game is some(before) {
+    @keeps(before.without(name)) and are_screens(result, before.without(name))
+  } else {
+    @game is none and result.is_empty()
   }
 
   // Only the leaving of the player whose turn it is begins another turn.
@@ -93,6 +132,11 @@ pub fn Room.leave(edit self, name: Str, now: MonotonicTime) -> List<Message> {
 
   var staying = copy @members
   _ = staying.remove(staying.find(name) else panic("they're a member"))
+  if not staying.any(each => is_person(each)) {
+    self = Room {}
+    return []
+  }
+
   before = @game else {
     @members = staying
     return []
@@ -100,8 +144,7 @@ pub fn Room.leave(edit self, name: Str, now: MonotonicTime) -> List<Message> {
 
   current = before.without(name)
   messages = screens(staying, current)
-  began = @turn_began else panic("every turn has a clock")
-  self = settled(staying, current, if before.mover() == name { now } else { began })
+  self = settled(staying, current, if before.mover() == name { now } else { @turn_began })
   messages
 }
 
@@ -115,8 +158,10 @@ pub fn Room.start(edit self, take setup: Setup, now: MonotonicTime) -> List<Mess
 
   claim if succeeds { are_screens(result, Game(old @members, old setup)) }
 
-  if @game is not none { fail Mistake { advice: "The match has started already." } }
-  if @members.size < min_players { fail Mistake { advice: "Wait for another player to join." } }
+  @check_between_matches()
+  if @members.size < min_players {
+    fail Mistake { advice: "Wait for another player to join.\n{how_to_add_computer}" }
+  }
 
   current = Game(@members, setup)
   messages = screens(@members, current)
@@ -204,6 +249,10 @@ table advice_for(refusal: Refusal) -> Str {
   :no_loose_tile => "There's no loose tile on that square."
 }
 
+fn Room.check_between_matches(self) fails Mistake {
+  if @game is not none { fail Mistake { advice: "The match has started already." } }
+}
+
 fn Room.current_game(self) -> read Game {
   @game else fail Mistake { advice: "No match is on. Type start to begin one." }
 }
@@ -253,10 +302,12 @@ fn news(members: [Text], before: Game, mover: Str, move: Move, turn: Turn) -> Li
   messages
 }
 
-fn settled(members: [Text], take current: Game, turn_began: MonotonicTime) -> Room {
-  proved require can_sit_together(members) and current.names() == members
-  claim result.keeps(old current) and result.is_timed_from(turn_began)
+fn settled(members: [Text], take current: Game, began: MonotonicTime?) -> Room {
+  proved require can_sit_together(members) and has_person(members) and current.names() == members
+  proved require began is not none or current.ending() is not none or not is_person(current.mover())
+  claim result.keeps(old current) and result.is_timed_from(began)
 
-  if current.ending() is none { return Room { members, game: current, turn_began } }
-  Room { members: members[1..] + members[..1] }
+  if current.ending() is not none { return Room { members: members[1..] + members[..1] } }
+  turn_began = if is_person(current.mover()) { began } else { none }
+  Room { members, game: current, turn_began }
 }
