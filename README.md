@@ -40,6 +40,8 @@ If your time runs out, you miss that turn. It counts as one of your 15, and noth
 | `dismiss easy-1` | remove that computer, between matches |
 | `help`, `quit` | read the rules, or hang up |
 
+A computer plays by the same rules as you, sees only its own targets, and moves within a second. It always takes the most points that it can get on a move. When it can get none, an easy one moves at random, and a hard one works toward its words. Computers stay for the next match, and go when the room's last person does.
+
 NOTES.md has the finer rules, and REVIEWS.md has what reviewers found.
 
 ## What's proved

@@ -1,6 +1,6 @@
 // The state that all connections share: who is here, and what they have yet to be sent.
 import random
-import shared_state { SharedState, Table, Tx, Visitor }
+import shared_state { KeyQueue, SharedState, Table, Tx, Visitor }
 import tasks
 import ./command { Command, Mistake }
 import ./computer { is_person }
@@ -8,6 +8,7 @@ import ./game { min_players }
 import ./name { Name }
 import ./room { Message, Room }
 import ./setup { Setup }
+import ./strategy { Choice, Position }
 import ./word { WordList }
 
 const max_outbox_size = 64 << 10  // A guest who falls further behind than this is disconnected.
@@ -20,6 +21,7 @@ pub type TurnSeconds = Int where 1 <= it <= 3600
 pub const default_turn_seconds: TurnSeconds = 120
 
 const output_added = tasks.Notify.new()
+pub const computer_to_move = tasks.Notify.new()
 
 // What a guest has yet to be sent. If `is_last` is set, their connection ends after that.
 pub data Outbox { text: Text = "", is_last: Bool = false }
@@ -31,12 +33,14 @@ pub shared port Shared = SharedState<Hall>
 pub type Hall {
   guests: Table<Text, Guest> = Table(),
   rooms: Table<Text, Room> = Table(),
+  computer_turns: KeyQueue<Text> = KeyQueue(),  // the rooms where a computer has yet to think
   turn_seconds: TurnSeconds = default_turn_seconds,
 }
 
 fn Hall.visit_tables(edit self, edit visitor: Visitor) {
   @guests.visit(edit visitor)
   @rooms.visit(edit visitor)
+  @computer_turns.visit(edit visitor)
 }
 
 pub fn new(turn_seconds: TurnSeconds) -> SharedState<Hall> {
@@ -101,8 +105,9 @@ pub fn Hall.obey(edit self, edit tx: Tx, name: Str, order: Command, words: WordL
     }
     :look => @tell(edit tx, name, @rooms.at(@room_of(name)).look(name))
     :play(move) => {
-      messages = @rooms.at_to_edit(@room_of(name)).play(name, move, Clock.monotonic())
-      @deliver(edit tx, messages)
+      room = @room_of(name)
+      messages = @rooms.at_to_edit(room).play(name, move, Clock.monotonic())
+      @show_turn(edit tx, room, messages)
     }
     :preview(move) => @tell(edit tx, name, @rooms.at(@room_of(name)).preview(name, move))
   }
@@ -120,6 +125,17 @@ fn Hall.tell_room(edit self, edit tx: Tx, room_name: Str, lines: Str) {
 fn Hall.deliver(edit self, edit tx: Tx, messages: [Message]) {
   for message in messages {
     if is_person(message.to) { @tell(edit tx, message.to, message.text) }
+  }
+}
+
+// Every change to a match ends here, so a computer is prompted however the turn came to it.
+fn Hall.show_turn(edit self, edit tx: Tx, room_name: Str, screens: [Message]) {
+  @deliver(edit tx, screens)
+  if @rooms.get(room_name) is some(room) and room.is_computers_turn() {
+    @computer_turns.push_back(room_name)
+    tx.wake_all(computer_to_move)
+  } else {
+    @computer_turns.remove(room_name)
   }
 }
 
@@ -166,7 +182,7 @@ fn Hall.leave(edit self, edit tx: Tx, name: Str, room_name: Str) {
   edit room = @rooms.at_to_edit(room_name)
   messages = room.leave(name, Clock.monotonic())
   if room.members.is_empty() { @rooms.remove(room_name) }
-  @deliver(edit tx, messages)
+  @show_turn(edit tx, room_name, messages)
 }
 
 fn Hall.start(edit self, edit tx: Tx, name: Str, take setup: Setup) {
@@ -177,7 +193,24 @@ fn Hall.start(edit self, edit tx: Tx, name: Str, take setup: Setup) {
     room_name,
     "{name} starts the match.\nEach turn has a limit of {@turn_seconds} s.",
   )
-  @deliver(edit tx, messages)
+  @show_turn(edit tx, room_name, messages)
+}
+
+pub data ComputerTurn { room: Text, position: Position }
+
+// Takes the turn that has waited longest for a computer to think about it.
+pub fn Hall.take_computer_turn(edit self) -> ComputerTurn? {
+  room = try @computer_turns.pop_front()
+  position = @rooms.at(room).computer_position() else panic("it's a computer's turn there")
+  ComputerTurn { room, position }
+}
+
+// Does nothing if the room has closed or changed since its turn was taken. If a computer still has
+// to move there, that change queued the room again.
+pub fn Hall.play_choice(edit self, edit tx: Tx, room_name: Str, choice: Choice) {
+  edit room = @rooms.get_to_edit(room_name) else return
+  messages = room.play_choice(choice, Clock.monotonic())
+  if not messages.is_empty() { @show_turn(edit tx, room_name, messages) }
 }
 
 fn Hall.time_allowed(self) -> Duration { Duration.from_seconds(@turn_seconds) + sending_allowance }
@@ -200,7 +233,7 @@ pub fn Hall.call_time(edit self, edit tx: Tx, room_name: Str) {
   lapse = room.call_time(Clock.monotonic(), limit) else return
   @tell_room(edit tx, room_name, "{lapse.name} ran out of time.")
   match lapse.penalty {
-    :missed_turn(screens) => @deliver(edit tx, screens)
+    :missed_turn(screens) => @show_turn(edit tx, room_name, screens)
     :put_out => @leave(edit tx, lapse.name, room_name)
   }
 }

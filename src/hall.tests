@@ -398,3 +398,126 @@ test "until bob scores, the others are sent the same text whatever he holds" (se
     for edit hall in halls { hall.run(actor, order) }
   }
 }
+
+// Seats guests and computers in the temple, in this order, and starts a match.
+fn hall_of(names: Str, take setup: Setup) -> Hall {
+  var hall = Hall {}, tx = Tx.for_test()
+  seats = names.words().list()
+  for name in seats {
+    if computer.level_of(name) is some(level) {
+      hall.type_line(seats[0], "bot {level.name}")
+    } else {
+      hall.enter(Name.of(name) else panic("not a name"), "temple")
+    }
+  }
+
+  hall.start(edit tx, seats[0], setup)
+  for name in hall.guests.keys() { _ = hall.hear(name) }
+  hall
+}
+
+// Deals these hands, each of 3, 3, 4 and 5 letters, and leaves the deck with `spare`.
+fn dealing_of(rows: Str, bag: Str, hands: [Str], spare: Str = "") -> Setup {
+  held = hands.map(hand => words_in(hand))
+  deck = List.filled_by(4 * held.size, i => held[i % held.size][i / held.size])
+  Setup { floor: sketch(rows), bag: letters(bag), deck: deck + words_in(spare) }
+}
+
+fn seeded_setup(seed: Int) -> Setup {
+  var rng = random.new(seed)
+  Setup.random(word_list, edit rng)
+}
+
+fn Hall.think(edit self) -> Choice {
+  (@take_computer_turn() else panic("no computer is to move")).position.choose()
+}
+
+// Makes the move that has waited longest, as the thinker does. Returns false if there's none.
+fn Hall.let_computer_move(edit self) -> Bool {
+  var tx = Tx.for_test()
+  turn = @take_computer_turn() else return false
+  @play_choice(edit tx, turn.room, turn.position.choose())
+  true
+}
+
+const wedge_floor = "..C .#.A.# .#.T . . .#...#"
+
+test "a computer's move is reported as a person's is, and shows none of its other targets" {
+  name = each("easy-1", "hard-1")
+  setup = dealing_of(wedge_floor, "EILNORS", ["ORE SIR ROSE LINER", "CAT OIL LION STONE"])
+  var hall = hall_of("ann {name}", setup)
+  hall.run_out()
+  _ = hall.hear("ann")
+  expect hall.let_computer_move() and not hall.let_computer_move()
+  heard = hall.hear("ann")
+  expect heard.starts_with("\n{name} wedges c1 and tilts the floor left.\n")
+  expect heard.contains("\n{name} claims CAT for 3 points!\n")
+  for secret in ["OIL", "LION", "STONE"] { expect not heard.contains(secret) }
+}
+
+test "a computer makes the same move whatever the others hold, even if it scores for them" {
+  name = each("easy-1", "hard-1")
+  heard = ["OIL ONE LINE LATER", "TAR ONE LINE LATER"].map(hand => {
+    setup = dealing_of("CA .#...# .# STA . .#...#", "EILNORT", [hand, "CAT ORE STAR OCEAN"])
+    var hall = hall_of("ann {name}", setup)
+    hall.run_out()
+    _ = hall.hear("ann")
+    expect hall.let_computer_move()
+    hall.hear("ann")
+  })
+
+  expect heard[0].lines()[1] == heard[1].lines()[1] and heard[1].contains("ann claims TAR")
+  for each in heard { expect each.contains("{name} claims STAR for 6 points!") }
+}
+
+test "a computer is never out of time, and the next person's clock starts with their own turn" {
+  var hall = hall_of("ann easy-1", seeded_setup(1)), tx = Tx.for_test()
+  hall.run_out()
+  _ = hall.hear("ann")
+  _ = tasks.sleep(1h)
+  expect hall.overdue_rooms(Clock.monotonic()).is_empty()
+  hall.call_time(edit tx, "temple")
+  expect hall.hear("ann") == ""
+
+  expect hall.let_computer_move()
+  expect hall.rooms.at("temple").turn_began == Clock.monotonic()
+}
+
+test "a choice is played once, even if another computer is next" {
+  var hall = hall_of("ann easy-1 easy-2", seeded_setup(1)), tx = Tx.for_test()
+  hall.run_out()
+  choice = hall.think()
+  for _ in 0..2 { hall.play_choice(edit tx, "temple", choice) }
+  heard = hall.hear("ann")
+  expect heard.count("tilts the floor") == 1 and heard.ends_with("Waiting for easy-2.\n")
+}
+
+test "a computer moves once if someone leaves while it's thinking" {
+  var hall = hall_of("ann hard-1 bob", seeded_setup(1)), tx = Tx.for_test()
+  hall.run_out()
+  choice = hall.think()
+  hall.type_line("ann", "leave")
+  if each(false, true) { expect hall.let_computer_move() }
+  hall.play_choice(edit tx, "temple", choice)
+  while hall.let_computer_move() {}
+  heard = hall.hear("bob")
+  expect heard.count("tilts the floor") == 1 and mover_is_reader(heard)
+}
+
+fn mover_is_reader(heard: Str) -> Bool { heard.ends_with("or wedge SQUARE TILT.\n") }
+
+test "a move that's chosen for a room that then closes is never made" {
+  var hall = hall_of("ann hard-1", seeded_setup(1)), tx = Tx.for_test()
+  hall.run_out()
+  choice = (copy hall).think()
+  hall.type_line("ann", "leave")
+  expect hall.rooms.is_empty() and not hall.let_computer_move()
+
+  // Another room of that name may have come as far as the same computer's turn.
+  lines = ["join", "bot hard", "start"][..each(0..=3)]
+  for line in lines { hall.type_line("ann", line) }
+  if lines.size == 3 { hall.run_out() }
+  _ = hall.hear("ann")
+  hall.play_choice(edit tx, "temple", choice)
+  expect hall.hear("ann") == ""
+}

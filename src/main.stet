@@ -7,6 +7,7 @@ import server/config
 import server/listener
 import ./hall { Shared, TurnSeconds, default_turn_seconds }
 import ./talk
+import ./thinker
 import ./timekeeper
 import ./word { WordList, min_list_size }
 
@@ -40,7 +41,7 @@ fn main() {
       port => Console.line("listening on {address.line_with_port(port)}"),
       connection => talk.handle_connection(edit connection, words),
       talk.send_goodbye,
-      background: timekeeper.run,
+      background: () => { _ = tasks.all(timekeeper.run, thinker.run) },
     )
     if not has_listened { tasks.quit(1) }
   }

@@ -22,10 +22,17 @@ fn with_server(scenario: fn()) {
   scenarios.run(main, settings: arguments, files: [("words.txt", shortest_list)], scenario)
 }
 
+const sample_list: [u8] = embed "../words.txt"
+
 fn with_turn_seconds(seconds: Int, scenario: fn()) {
   number = "{seconds}"
   settings = arguments + ["--turn-seconds", number[..]]
   scenarios.run(main, settings: settings, files: [("words.txt", shortest_list)], scenario)
+}
+
+fn with_sample_list(scenario: fn()) {
+  settings = arguments + ["--turn-seconds", "2"]
+  scenarios.run(main, settings: settings, files: [("words.txt", sample_list)], scenario)
 }
 
 // Sends text on the named connection, which stays open, and returns what arrives within a second.
@@ -662,5 +669,65 @@ test "only one of those who go for the last seat at once, for a computer or not,
     replies = simulate(only: [], () => tasks.map(lines, ((name, line)) => send(name, line)))
     expect replies.count(reply => reply.contains("room is full.")) == 2
     expect receive("cy").count("joins temple.") == 1
+  })
+}
+
+// Who made each of the moves that a text reports.
+fn movers_in(heard: Str) -> List<Text> {
+  heard.lines().filter(line => line.contains(" and tilts ")).map(line => Text(line.cut(' ').0))
+}
+
+test "a computer plays a whole match, and goes first in the next when a person starts it"
+    with scenarios {
+  with_sample_list(() => {
+    gather("temple", ["ann"])
+    var heard = send("ann", "bot\nstart\n")
+    for _ in 0..15 {
+      heard = send("ann", some_move(heard))
+      expect movers_in(heard) == ["ann", "easy-1"]
+    }
+
+    expect heard.contains("That was the last round.") and heard.contains("|  easy-1 ")
+    expect listen("ann", 1m).text == ""
+    heard = send("ann", "start\n")
+    expect movers_in(heard) == ["easy-1"] and heard.ends_with(move_prompt)
+  })
+}
+
+test "a computer moves when the turn comes by leaving or by a miss, until no person is left"
+    with scenarios {
+  with_sample_list(() => {
+    gather("temple", ["ann"])
+    _ = send("ann", "bot hard\n")
+    _ = start_match("temple", ["bob"])
+    left = listen("ann", 1s, "leave\n")
+    moved = listen("bob", 1s)
+    expect movers_in(moved.text) == ["hard-1"] and moved.text.ends_with(move_prompt)
+
+    missed = expect_miss("bob", "bob", left.at + 2s)
+    expect movers_in(missed.text) == ["hard-1"] and missed.text.ends_with(move_prompt)
+    expect expect_miss("bob", "bob", missed.at + 2s).text
+      == "bob ran out of time.\nbob leaves temple.\n"
+    expect send("bob", "rooms\n").starts_with("No room is waiting")
+    expect send("bob", "join\n").starts_with("bob joins temple. Here: bob. Waiting for players.\n")
+  })
+}
+
+test "a person who goes while computers are thinking leaves nothing behind" with scenarios {
+  farewell = each("", "quit\n", "leave\n")
+  with_sample_list(() => {
+    gather("crypt", ["bob"])
+    arrive("cy")
+    screen = send("bob", "{"bot hard\n".repeat(3)}start\n")
+    simulate(only: [], () => {
+      _ = listen("bob", 0s, some_move(screen) + farewell)
+      if farewell == "" { close("bob") }
+      wait(10ms)
+    })
+
+    wait(100ms)
+    expect send("cy", "join crypt\n")
+      == "cy joins crypt. Here: cy. Waiting for players.\n{bot_advice}"
+    expect listen("cy", 10s).text == ""
   })
 }

@@ -7,8 +7,10 @@ import ./game { Game, Turn, deals_same, looks_same, max_players, min_players }
 import ./move { Move, Refusal }
 import ./screen
 import ./setup { Setup }
+import ./strategy { Choice, Position }
 
-// The match is private, so nothing about it leaves a room except as these methods' text.
+// The match is private, so nothing about it leaves a room except as these methods' text, or
+// sealed in a Position.
 pub type Room {
   pub readonly members: List<Text> = [],
   game: Game? = none,
@@ -182,6 +184,39 @@ pub fn Room.play(edit self, name: Str, move: Move, now: MonotonicTime) -> List<M
   messages = news(@members, before, name, move, turn)
   self = settled(@members, turn.after, now)
   messages
+}
+
+pub fn Room.is_computers_turn(self) -> Bool {
+  @game is some(current) and not is_person(current.mover())
+}
+
+// What the computer whose turn it is can see.
+pub fn Room.computer_position(self) -> Position? {
+  claim (result is not none) == @is_computers_turn()
+  claim never panics
+
+  current = try @game
+  name = current.mover()
+  Position(try computer.level_of(name), current.view(name))
+}
+
+// Makes a computer's move, unless the room has gone on since the move was chosen. A choice fits
+// only one turn of a match, so it can't be played twice.
+pub fn Room.play_choice(edit self, choice: Choice, now: MonotonicTime) -> List<Message> {
+  claim never panics
+  claim if (old self).computer_position() == choice.position and old @game is some(before) {
+    not is_person(before.mover())
+      and before.played(before.mover(), choice.move) returns turn
+      and @keeps(turn.after)
+      and @is_timed_from(now)
+      and is_for_each(result, old @members)
+  } else {
+    identical(self, old self) and result.is_empty()
+  }
+
+  if @computer_position() != choice.position { return [] }
+  name = (@game else panic("only a match has a position")).mover()
+  @play(name, choice.move, now) catch _ { panic("a choice is legal in its position") }
 }
 
 pub fn Room.is_overdue(self, now: MonotonicTime, limit: Duration) -> Bool {
