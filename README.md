@@ -34,6 +34,7 @@ If your time runs out, you miss that turn. It counts as one of your 15, and noth
 | `drop E c3 left` | drop an E on c3, and tilt `left`, `right`, `up` or `down` (or `l`, `r`, `u`, `d`) |
 | `wedge c3 up` | fix the tile on c3 in place, and tilt |
 | `try drop E c3 left` | see what a move would do, without making it |
+| `hint` | get the move that a hard computer would make for you, if all the other players are computers |
 | `look` | draw the floor again |
 | `rooms`, `join crypt`, `start`, `leave` | list the rooms with a free seat, join or open one, start its match, or leave it |
 | `bot easy`, `bot hard` | seat a computer in your room, between matches (`bot` alone is easy) |

@@ -16,6 +16,7 @@ pub type Command =
   | dismiss(Text)
   | start
   | look
+  | hint
   | play(Move)
   | preview(Move)
 
@@ -49,6 +50,7 @@ pub fn help(turn_seconds: Int) -> Text {
     drop E c3 left     drop an E on c3, and tilt left, right, up or down (l r u d)
     wedge c3 up        fix the tile on c3 in place, and tilt
     try MOVE           see what a move would do, without making it
+    hint               get a move to try, if all the other players are computers
     look               draw the floor again
     leave              leave your room, and give up its match
     help, quit
@@ -98,6 +100,7 @@ pub fn parse(line: [u8]) -> Command? fails Mistake {
     ["dismiss", ..] => :dismiss(words[1..].join(" "))
     ["start"] => :start
     ["look"] => :look
+    ["hint"] => :hint
     ["drop" | "wedge", ..] => :play(parse_move(words))
     ["try", ..] => :preview(parse_move(words[1..]))
     ["join"] => :join(default_room)

@@ -7,6 +7,7 @@ import ./computer { is_person }
 import ./game { min_players }
 import ./name { Name }
 import ./room { Message, Room }
+import ./screen
 import ./setup { Setup }
 import ./strategy { Choice, Position }
 import ./word { WordList }
@@ -79,7 +80,10 @@ pub fn Hall.depart(edit self, edit tx: Tx, name: Str) {
   @guests.remove(name)
 }
 
-pub fn Hall.obey(edit self, edit tx: Tx, name: Str, order: Command, words: WordList) fails Mistake {
+// A hint takes too long to work out while the hall waits. So for that command this returns a
+// position, and the caller has to choose a move in it and call `give_hint`.
+pub fn Hall.obey(edit self, edit tx: Tx, name: Str, order: Command, words: WordList) -> Position?
+    fails Mistake {
   match order {
     :help => @tell(edit tx, name, command.help(@turn_seconds))
     :quit => {
@@ -104,6 +108,7 @@ pub fn Hall.obey(edit self, edit tx: Tx, name: Str, order: Command, words: WordL
       @start(edit tx, name, Setup.random(words, edit rng))
     }
     :look => @tell(edit tx, name, @rooms.at(@room_of(name)).look(name))
+    :hint => return @hint_position(name)
     :play(move) => {
       room = @room_of(name)
       messages = @rooms.at_to_edit(room).play(name, move, Clock.monotonic())
@@ -111,6 +116,20 @@ pub fn Hall.obey(edit self, edit tx: Tx, name: Str, order: Command, words: WordL
     }
     :preview(move) => @tell(edit tx, name, @rooms.at(@room_of(name)).preview(name, move))
   }
+
+  none
+}
+
+fn Hall.hint_position(self, name: Str) -> Position fails Mistake {
+  @rooms.at(@room_of(name)).hint_position(name)
+}
+
+// The guest's turn may have run out since they asked. Returns false, and tells them nothing, if
+// their next turn has begun too.
+pub fn Hall.give_hint(edit self, edit tx: Tx, name: Str, choice: Choice) -> Bool fails Mistake {
+  if @hint_position(name) != choice.position { return false }
+  @tell(edit tx, name, screen.draw_hint(choice.move))
+  true
 }
 
 fn Hall.room_of(self, name: Str) -> Text {

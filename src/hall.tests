@@ -10,7 +10,10 @@ fn Hall.hear(edit self, name: Str) -> Text { @take_outbox(name).text }
 
 fn Hall.type_line(edit self, name: Str, line: Str) {
   var tx = Tx.for_test()
-  @obey(edit tx, name, command.parse(line) else panic("the line is blank"), word_list)
+  order = command.parse(line) else panic("the line is blank")
+  if @obey(edit tx, name, order, word_list) is some(position) {
+    expect @give_hint(edit tx, name, position.choose())
+  }
 }
 
 fn Hall.enter(edit self, name: Name, room: Str) {
@@ -186,11 +189,12 @@ const crowd: List<Name> = ["ann", "bob", "cy", "di", "ed", "flo"]
 // As on the server, a mistake drops whatever the command did, and its advice is sent instead.
 fn Hall.run(edit self, name: Str, order: Command) {
   var tx = Tx.for_test(), draft = copy self
-  draft.obey(edit tx, name, order, busy_list) catch mistake {
+  asked = draft.obey(edit tx, name, order, busy_list) catch mistake {
     @tell(edit tx, name, mistake.advice)
     return
   }
 
+  if asked is some(position) { expect draft.give_hint(edit tx, name, position.choose()) }
   self = draft
 }
 
@@ -520,4 +524,35 @@ test "a move that's chosen for a room that then closes is never made" {
   _ = hall.hear("ann")
   hall.play_choice(edit tx, "temple", choice)
   expect hall.hear("ann") == ""
+}
+
+test "a hint is hard's move, and changes nothing" {
+  setup = dealing_of(wedge_floor, "EILNORS", ["CAT OIL LION STONE", "ORE SIR ROSE LINER"])
+  var hall = hall_of("ann easy-1", setup)
+  before = copy hall.rooms.at("temple")
+  seen = hall.look("ann")
+  _ = tasks.sleep(1s)
+  hall.type_line("ann", "hint")
+  expect hall.hear("ann") == "Try wedge c1 left.\n"
+  expect hall.look("ann") == seen and hall.rooms.at("temple") == before
+  expect not hall.let_computer_move()
+}
+
+test "a hint is the move that a hard computer makes in that seat, when nothing scores" {
+  (mine, other) = ("CAT OIL LION STONE", "ORE SIR ROSE LINER")
+  var asking = hall_of("ann easy-1", dealing_of(".#.A", "CEILNORST", [mine, other]))
+  var watching = hall_of("ann hard-1", dealing_of(".#.A", "CEILNORST", [other, mine]))
+  watching.run_out()
+  asking.type_line("ann", "hint")
+  expect asking.hear("ann") == "{screen.draw_hint(watching.think().move)}\n"
+}
+
+test "a hint that's ready only after its turn has run out isn't given" {
+  var hall = hall_of("ann easy-1", seeded_setup(1)), tx = Tx.for_test()
+  choice = hall.hint_position("ann").choose()
+  hall.run_out()
+  expect hall.give_hint(edit tx, "ann", choice) fails Mistake { advice: "It isn't your turn." }
+  expect hall.let_computer_move()
+  _ = hall.hear("ann")
+  expect not hall.give_hint(edit tx, "ann", choice) and hall.hear("ann") == ""
 }

@@ -731,3 +731,37 @@ test "a person who goes while computers are thinking leaves nothing behind" with
     expect listen("cy", 10s).text == ""
   })
 }
+
+test "hints are only for a person whose rivals are all computers" with scenarios {
+  with_sample_list(() => {
+    arrive("cy")
+    expect send("cy", "hint\n") == "You aren't in a room. Type join.\n"
+    gather("temple", ["ann"])
+    _ = send("ann", "bot hard\n")
+    gather("temple", ["bob"])
+    expect send("bob", "hint\n") == "No match is on. Type start to begin one.\n"
+    _ = send("ann", "start\n")
+    _ = receive("bob")
+    for name in ["ann", "bob"] {
+      expect send(name, "hint\n") == "Hints are only for matches against computers.\n"
+    }
+
+    left = listen("ann", 1s, "leave\n")
+    screen = receive("bob")
+    wait(1s)
+
+    // The answers come in the order of the lines, though a hint takes longer.
+    (hint, seen) = send("bob", "hint\nlook\n").cut('\n')
+    expect hint.starts_with("Try ") and screen.ends_with(seen else panic("there's a second line"))
+    _ = expect_miss("bob", "bob", left.at + 2s)
+    expect receive("ann") == "" and receive("cy") == ""
+  })
+}
+
+test "help explains computers and hints" with scenarios {
+  with_server(() => {
+    arrive("ann")
+    help = send("ann", "help\n")
+    for line in ["\nbot [easy|hard] ", "\ndismiss NAME ", "\nhint "] { expect help.contains(line) }
+  })
+}

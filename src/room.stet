@@ -276,6 +276,24 @@ pub fn Room.preview(self, name: Str, move: Move) -> Text fails Mistake {
   screen.draw_preview(placed.tilted(move.direction), view.targets)
 }
 
+// The player's own seat, for a hard computer to pick a move in.
+pub fn Room.hint_position(self, name: Str) -> Position fails Mistake {
+  require @members.has(name)
+  claim never panics
+  claim succeeds
+    == (@game is some(current)
+      and current.mover() == name
+      and every each in @members { each == name or not is_person(each) })
+
+  current = @current_game()
+  if @members.any(each => each != name and is_person(each)) {
+    fail Mistake { advice: "Hints are only for matches against computers." }
+  }
+
+  if current.mover() != name { fail Mistake { advice: advice_for(:not_your_turn) } }
+  Position(:hard, current.view(name))
+}
+
 table advice_for(refusal: Refusal) -> Str {
   :match_over    => "The match is over."
   :not_your_turn => "It isn't your turn."

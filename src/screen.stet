@@ -66,11 +66,13 @@ pub fn draw_view(view: View, name: Str) -> Text {
   ].join("\n")
 }
 
+fn square_name(square: Square) -> Text { "{Char(u8('a' + square.column))}{square.row + 1}" }
+
 // Says what the move was. If it claimed words, this shows them before their tiles are removed.
 pub fn draw_move(mover: Str, move: Move, report: Report, standings: [Standing]) -> Text {
   proved require report.claimed.size == standings.size
 
-  square = "{Char(u8('a' + move.square.column))}{move.square.row + 1}"
+  square = square_name(move.square)
   action = match move.action {
     :drop(letter) => "drops {Char(letter)} on {square}"
     :wedge => "wedges {square}"
@@ -100,6 +102,16 @@ pub fn draw_preview(tilted: Floor, targets: [Word]) -> Text {
   claimed = targets.filter(word => reading.reads(tilted, word))
   outcome = if claimed.is_empty() { "none of your targets" } else { claimed.join(" and ") }
   "{draw_floor(tilted, claimed)}\nThat would make {outcome}. Nothing has moved."
+}
+
+// Writes the move as a player would type it.
+pub fn draw_hint(move: Move) -> Text {
+  action = match move.action {
+    :drop(letter) => "drop {Char(letter)}"
+    :wedge => "wedge"
+  }
+
+  "Try {action} {square_name(move.square)} {move.direction.name}."
 }
 
 pub fn draw_result(view: View, ending: game.Ending) -> Text {

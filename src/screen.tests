@@ -1,3 +1,4 @@
+import ./command
 import ./onlooker
 import ./sketch { letters, sketch, square }
 
@@ -87,4 +88,11 @@ test "the result says why a match ended early" {
     (game.Ending.full_floor, "The floor is full."),
   )
   expect draw_result(sample_view(), ending).ends_with("\n{reason} bob wins!")
+}
+
+expect draw_hint(Move { action: :drop('E'), square: square("c3"), direction: :left })
+  == "Try drop E c3 left."
+
+test "a hint can be typed back as the move that it's for" (move: Move) {
+  expect command.parse(draw_hint(move).trim_prefix("Try ").trim_suffix(".")) == :play(move)
 }

@@ -1,4 +1,5 @@
 // Handles one connection: it asks for a name, and then reads commands and sends the guest's outbox.
+import cores
 import net
 import shared_state
 import tasks
@@ -62,16 +63,26 @@ pub fn handle_connection(edit connection: listener.Connection, words: WordList) 
       continue
     }
 
-    if line is some(typed) { run_line(visit.name, typed, words) }
+    if line is some(typed) { run_line(edit connection, visit.name, typed, words) }
   }
 }
 
 // A command that fails changes nothing, since its draft of the hall is dropped.
-fn run_line(name: Str, line: [u8], words: WordList) {
+fn run_line(edit connection: listener.Connection, name: Str, line: [u8], words: WordList) {
   {
     order = command.parse(line) else return
-    shared_state.change(Shared, (state, tx) => state.obey(edit tx, name, order, words))
-  } catch mistake {
+    loop {
+      asked = shared_state.change(Shared, (state, tx) => state.obey(edit tx, name, order, words))
+      position = asked else return
+
+      // Only this guest waits for a hint, and their earlier replies needn't.
+      connection.flush()
+      choice = cores.compute(() => position.choose()) else return  // The server is stopping.
+      if shared_state.change(Shared, (state, tx) => state.give_hint(edit tx, name, choice)) {
+        return
+      }
+    }
+  } catch command.Mistake(mistake) {
     shared_state.change(Shared, (state, tx) => state.tell(edit tx, name, mistake.advice))
   }
 }
