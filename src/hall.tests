@@ -287,13 +287,15 @@ test "a move does just what trying it showed, in any direction" {
   expect scored > 0
 }
 
+fn is_in_crowd(name: Str) -> Bool { crowd.any(guest => guest == name) }
+
 fn Hall.expect_rooms_in_order(self) {
   for name in crowd {
     rooms = @rooms.keys_where((_, room) => room.members.has(name))
     expect rooms.size <= 1 and rooms.first() == @guests.at(name).room
   }
 
-  expect not @rooms.any((_, room) => not room.members.any(member => crowd.has(member)))
+  expect not @rooms.any((_, room) => not room.members.any(member => is_in_crowd(member)))
 }
 
 // Has the crowd act at random. Returns how many targets scored, and how many were lost.
@@ -556,3 +558,68 @@ test "a hint that's ready only after its turn has run out isn't given" {
   _ = hall.hear("ann")
   expect not hall.give_hint(edit tx, "ann", choice) and hall.hear("ann") == ""
 }
+
+// One step of a guest who may also seat computers, dismiss them and ask for hints.
+fn order_among_computers(seen: Text?, edit rng: random.Rng) -> Command {
+  match rng.below(20) {
+    0..=3 if seen is none => :bot(computer.Level.all[rng.below(2)])
+    4 => :dismiss(["easy-1", "hard-1", "ann"][rng.below(3)])
+    5 => :hint
+    6 => :leave
+    else => some_order(seen, edit rng)
+  }
+}
+
+// Computers take any time to think, so their choices come late and in any order. Returns how many
+// moves they made.
+fn watch_computers(seed: Int, steps: Int) -> Int {
+  var hall = Hall {}, tx = Tx.for_test(), rng = random.new(seed)
+  var thinking = List<ComputerTurn>(), move_count = 0
+  for name in crowd { expect hall.arrive(edit tx, name) }
+  for _ in 0..steps {
+    for name in crowd { _ = hall.hear(name) }
+    actor = crowd[rng.below(3)]
+    match rng.below(12) {
+      0..=1 => if hall.take_computer_turn() is some(turn) { thinking.push(turn) }
+      2..=3 if not thinking.is_empty() => {
+        turn = thinking.remove(rng.below(thinking.size))
+        before = hall.look(actor)
+        hall.play_choice(edit tx, turn.room, turn.position.choose())
+        heard = hall.hear(actor)
+        if before is some(seen) and not heard.is_empty() {
+          view = read_view(seen)
+          mover = view.standings[view.turn].name
+          expect not is_in_crowd(mover) and heard.starts_with("\n{mover} ")
+          expect heard.count("tilts the floor") == 1
+          move_count += 1
+        } else {
+          expect heard == "" and hall.look(actor) == before
+        }
+      }
+      4 => {
+        _ = tasks.sleep(60s)
+        for room in hall.overdue_rooms(Clock.monotonic()) { hall.call_time(edit tx, room) }
+      }
+      else => hall.run(actor, order_among_computers(hall.look(actor), edit rng))
+    }
+
+    hall.expect_rooms_in_order()
+
+    // No computer's turn is forgotten, which would stall its match for good.
+    for room in hall.rooms.keys() {
+      if hall.rooms.at(room).computer_position() is some(position) {
+        expect hall.computer_turns.has(room) or thinking.has(ComputerTurn { room, position })
+      }
+    }
+  }
+
+  move_count
+}
+
+test "whatever a crowd does, a computer moves just on its turn, and is never left alone" (
+  seed: u32,
+) {
+  _ = watch_computers(seed, 100)
+}
+
+test "a crowd that plays for long sees computers move" { expect watch_computers(1, 3000) >= 20 }
