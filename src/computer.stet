@@ -1,4 +1,5 @@
 // The levels of computer players, and their names.
+import ./name { Name }
 
 pub type Level = easy | hard
 
@@ -10,9 +11,12 @@ pub fn level_of(name: Str) -> Level? {
 
 pub fn is_person(name: Str) -> Bool { level_of(name) is none }
 
+pub proof fn guests_are_people(name: Name) { claim is_person(name) }
+
 // The name with the lowest number that isn't taken.
 pub fn new_name(level: Level, taken: [Text]) -> Text {
   claim not taken.has(result)
+  claim level_of(result) == level
 
   var number = 1
   loop {

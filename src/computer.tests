@@ -1,5 +1,3 @@
-import ./name { Name }
-
 test "a computer gets the lowest free number of its level" {
   expect new_name(:easy, ["ann"]) == "easy-1"
   expect new_name(:hard, ["ann", "easy-1", "easy-2"]) == "hard-1"

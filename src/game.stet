@@ -358,6 +358,11 @@ pub fn Game.played(self, name: Str, move: Move) -> Turn fails Refusal {
   }
 }
 
+// How much a turn adds to the score of the player who takes it.
+pub spec fn Game.gain(self, turn: Turn) -> Int {
+  (turn.after.players.get(@turn)?.score else 0) - @players[@turn].score
+}
+
 // The match once the player whose turn it is has run out of time.
 pub fn Game.missed(self) -> Game {
   proved require @ending() is none
@@ -418,6 +423,27 @@ pub data View {
   turn: Size,
   round: Int,
   targets: List<Word>,
+}
+
+// What a player can tell that a move would score them.
+pub spec fn worth(move: Move, view: View) -> Int {
+  if move.placed(view.floor, view.bag) returns placed {
+    view.targets
+      .filter(word => is_on(placed.tilted(move.direction), word))
+      .sum(word => points(word))
+  } else {
+    0
+  }
+}
+
+// A player's view is enough to tell what they'd gain.
+pub proof fn gain_is_foreseen(game: Game, move: Move) {
+  require game.names().all_distinct(name => name)
+  claim if game.played(game.mover(), move) returns turn {
+    game.gain(turn) == worth(move, game.view(game.mover()))
+  }
+
+  prove game.view(game.mover()).targets == game.players[game.turn].targets
 }
 
 // The players with the highest score, who share the win if they tie.

@@ -3,7 +3,7 @@ part room_secrecy
 
 import ./command { Mistake, how_to_add_computer, how_to_open_room }
 import ./computer { Level, is_person }
-import ./game { Game, Turn, deals_same, looks_same, max_players, min_players }
+import ./game { Game, Turn, deals_same, looks_same, max_players, min_players, worth }
 import ./move { Move, Refusal }
 import ./screen
 import ./setup { Setup }
@@ -214,8 +214,28 @@ pub fn Room.play_choice(edit self, choice: Choice, now: MonotonicTime) -> List<M
     identical(self, old self) and result.is_empty()
   }
 
+  // The computer gains as much as any move would have got it.
+  claim if (old self).computer_position() == choice.position
+      and old @game is some(before)
+      and before.played(before.mover(), choice.move) returns made {
+    every move: Move {
+      if before.played(before.mover(), move) returns other {
+        before.gain(other) <= before.gain(made)
+      }
+    }
+  }
+
   if @computer_position() != choice.position { return [] }
-  name = (@game else panic("only a match has a position")).mover()
+  current = @game else panic("only a match has a position")
+  name = current.mover()
+  prove every move: Move {
+    if current.played(name, move) returns turn {
+      current.gain(turn) == worth(move, current.view(name))
+    }
+  } by {
+    game.gain_is_foreseen(current, move)
+  }
+
   @play(name, choice.move, now) catch _ { panic("a choice is legal in its position") }
 }
 

@@ -8,12 +8,16 @@ part of room
 
 type Request =
   | join
+  | seat_computer(Level)
+  | dismiss(Text)
   | leave(MonotonicTime)
   | start(Setup, MonotonicTime)
   | play(Move, MonotonicTime)
+  | play_choice(Choice, MonotonicTime)
   | call_time(MonotonicTime, Duration)
   | look
   | preview(Move)
+  | hint
 
 data Outcome { after: Room, sent: List<Message> }
 
@@ -27,15 +31,22 @@ fn outcome(before: Room, name: Str, request: Request) -> Outcome fails nothing {
       after.join(name)
       []
     }
+    :seat_computer(level) => [Message { to: name, text: after.seat_computer(level) }]
+    :dismiss(dismissed) => {
+      after.dismiss(dismissed)
+      []
+    }
     :leave(now) => after.leave(name, now)
     :start(setup, now) => after.start(setup, now)
     :play(move, now) => after.play(name, move, now)
+    :play_choice(choice, now) => after.play_choice(choice, now)
     :call_time(now, limit) => match after.call_time(now, limit) {
       some(Lapse { penalty: :missed_turn(messages), .. }) => messages
       else => []
     }
     :look => [Message { to: name, text: after.look(name) }]
     :preview(move) => [Message { to: name, text: after.preview(name, move) }]
+    :hint => [Message { to: name, text: screen.draw_hint(after.hint_position(name).choose().move) }]
   } catch mistake {
     [Message { to: name, text: mistake.advice }]
   }
@@ -72,6 +83,14 @@ pub proof fn joining_keeps_secrets(a: Room, b: Room, name: Str) {
   }
 }
 
+pub proof fn seating_keeps_secrets(a: Room, b: Room, viewer: Str, name: Str, request: Request) {
+  require rooms_look_same(a, b, viewer), a.members.has(name), is_person(viewer)
+  require request is :seat_computer(_) | :dismiss(_)
+  claim if outcome(a, name, request) returns one and outcome(b, name, request) returns other {
+    tells_same(one, other, viewer)
+  }
+}
+
 pub proof fn looking_keeps_secrets(a: Room, b: Room, viewer: Str, name: Str) {
   require rooms_look_same(a, b, viewer), a.members.has(name)
   claim if outcome(a, name, :look) returns one and outcome(b, name, :look) returns other {
@@ -91,8 +110,38 @@ pub proof fn trying_keeps_secrets(a: Room, b: Room, viewer: Str, name: Str, move
   if a.game is some(x) and b.game is some(y) { game.targets_are_secret(x, y, viewer) }
 }
 
+pub proof fn hints_keep_secrets(a: Room, b: Room, viewer: Str, name: Str) {
+  require rooms_look_same(a, b, viewer), a.members.has(name)
+  claim if outcome(a, name, :hint) returns one and outcome(b, name, :hint) returns other {
+    tells_same(one, other, viewer)
+  }
+
+  if a.game is some(x) and b.game is some(y) { game.targets_are_secret(x, y, viewer) }
+}
+
+// Here the viewer is the computer whose turn it is.
+pub proof fn computers_dont_cheat(a: Room, b: Room, viewer: Str) {
+  require rooms_look_same(a, b, viewer), a.game is some(current) and current.mover() == viewer
+  claim a.computer_position() == b.computer_position()
+  claim if a.computer_position() is some(one) and b.computer_position() is some(other) {
+    one.choose().move == other.choose().move
+  }
+
+  if a.game is some(x) and b.game is some(y) { game.targets_are_secret(x, y, viewer) }
+}
+
+// So `moving_keeps_secrets` covers a computer's move too.
+pub proof fn computers_move_as_people_do(a: Room, mover: Str, choice: Choice, now: MonotonicTime) {
+  require a.game is some(current) and current.mover() == mover
+  require a.computer_position() == choice.position
+  claim if outcome(a, mover, :play_choice(choice, now)) returns one
+      and outcome(a, mover, :play(choice.move, now)) returns other {
+    one == other
+  }
+}
+
 pub proof fn leaving_keeps_secrets(a: Room, b: Room, viewer: Str, leaver: Str, now: MonotonicTime) {
-  require rooms_look_same(a, b, viewer), a.members.has(leaver), leaver != viewer
+  require rooms_look_same(a, b, viewer), a.members.has(leaver), leaver != viewer, is_person(viewer)
   claim if outcome(a, leaver, :leave(now)) returns one
       and outcome(b, leaver, :leave(now)) returns other {
     tells_same(one, other, viewer)
@@ -103,6 +152,10 @@ pub proof fn leaving_keeps_secrets(a: Room, b: Room, viewer: Str, leaver: Str, n
       and outcome(a, leaver, :leave(now)) returns one
       and outcome(b, leaver, :leave(now)) returns other {
     game.departures_agree(x, y, viewer, leaver)
+    prove any each in a.members { each != leaver and is_person(each) }
+    prove one.after.keeps(x.without(leaver)) and are_screens(one.sent, x.without(leaver))
+    prove other.after.keeps(y.without(leaver)) and are_screens(other.sent, y.without(leaver))
+    prove x.mover() == y.mover() and x.without(leaver).mover() == y.without(leaver).mover()
     outcomes_agree(one, other, x.without(leaver), y.without(leaver), viewer)
   }
 }

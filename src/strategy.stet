@@ -2,10 +2,10 @@
 import random
 import ./computer { Level }
 import ./floor { Direction, Floor, Square, side }
-import ./game { View, points }
+import ./game { View, points, worth }
 import ./lane { Cell }
 import ./move { Action, Move, is_legal }
-import ./reading { is_on }
+import ./reading
 import ./word { Word }
 
 // What a player sees on their turn, and how well to play it. The view is private, so that the code
@@ -36,18 +36,9 @@ pub spec fn is_best(move: Move, view: View) -> Bool {
   }
 }
 
-spec fn worth(move: Move, view: View) -> Int {
-  if move.placed(view.floor, view.bag) returns placed {
-    view.targets
-      .filter(word => is_on(placed.tilted(move.direction), word))
-      .sum(word => points(word))
-  } else {
-    0
-  }
-}
-
 pub fn Position.choose(self) -> Choice {
   claim result.position == self
+  claim never panics
 
   moves = legal_moves(@view)
   best = moves.max_by(move => gain(move, @view)) else panic("a tile can be dropped")
@@ -63,6 +54,7 @@ pub fn Position.choose(self) -> Choice {
 
 fn legal_moves(view: View) -> List<Move> {
   claim every move: Move { result.has(move) == is_legal(move, view.floor, view.bag) }
+  claim if can_drop(view) { result.size > 0 }
 
   drops = Set.of(view.bag).keys().map(letter => Action.drop(letter))
   var moves = List<Move>()
@@ -82,6 +74,18 @@ fn legal_moves(view: View) -> List<Move> {
         :empty => moves.extend(moves_on(square, drops))
         :loose(_) => moves.extend(moves_on(square, [:wedge]))
         :pillar | :wedged(_) => {}
+      }
+    }
+  }
+
+  prove every row in 0..side {
+    every column in 0..side {
+      if view.bag.size > 0 and view.floor.rows[row][column] is :empty {
+        moves.has(Move {
+          action: :drop(view.bag[0]),
+          square: Square { row, column },
+          direction: :up,
+        })
       }
     }
   }
