@@ -442,8 +442,6 @@ pub proof fn gain_is_foreseen(game: Game, move: Move) {
   claim if game.played(game.mover(), move) returns turn {
     game.gain(turn) == worth(move, game.view(game.mover()))
   }
-
-  prove game.view(game.mover()).targets == game.players[game.turn].targets
 }
 
 // The players with the highest score, who share the win if they tie.

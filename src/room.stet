@@ -233,7 +233,7 @@ pub fn Room.play_choice(edit self, choice: Choice, now: MonotonicTime) -> List<M
       current.gain(turn) == worth(move, current.view(name))
     }
   } by {
-    game.gain_is_foreseen(current, move)
+    game.gain_is_foreseen(current, move)  // The choice is the best by the computer's own view.
   }
 
   @play(name, choice.move, now) catch _ { panic("a choice is legal in its position") }

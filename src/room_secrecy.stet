@@ -126,8 +126,6 @@ pub proof fn computers_dont_cheat(a: Room, b: Room, viewer: Str) {
   claim if a.computer_position() is some(one) and b.computer_position() is some(other) {
     one.choose().move == other.choose().move
   }
-
-  if a.game is some(x) and b.game is some(y) { game.targets_are_secret(x, y, viewer) }
 }
 
 // So `moving_keeps_secrets` covers a computer's move too.

@@ -59,10 +59,6 @@ fn legal_moves(view: View) -> List<Move> {
   drops = Set.of(view.bag).keys().map(letter => Action.drop(letter))
   var moves = List<Move>()
   for row in 0..side {
-    invariant every move: Move {
-      moves.has(move) == (move.square.row < row and is_legal(move, view.floor, view.bag))
-    }
-
     for column in 0..side {
       invariant every move: Move {
         moves.has(move)
