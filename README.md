@@ -12,6 +12,8 @@ Give at least 60 words each of 3, 4 and 5 letters. A short list keeps few secret
 
 There are no passwords, and nothing limits joining and leaving. The server is meant for people who trust each other.
 
+A computer's move or a hint takes a few milliseconds, on a thread other than the one that serves guests. Four cores keep every move within a second while some 400 rooms wait for a computer at once. Beyond that, computers are late, but never lose their turns.
+
 Each turn has a limit of 120 seconds. For another, add `--turn-seconds N`, with a whole number from 1 to 3600.
 
 Each player connects to that address with a client such as netcat or telnet, and types a name and then `join`. That enters the room `temple`, so if it's full or playing, name another, as in `join crypt`. Once two to four are in a room, any of them types `start`. Someone who's alone can type `bot` first, to play against a computer.
@@ -41,7 +43,7 @@ If your time runs out, you miss that turn. It counts as one of your 15, and noth
 | `dismiss easy-1` | remove that computer, between matches |
 | `help`, `quit` | read the rules, or hang up |
 
-A computer plays by the same rules as you, sees only its own targets, and moves within a second. It always takes the most points that it can get on a move. When it can get none, an easy one moves at random, and a hard one works toward its words. Computers stay for the next match, and go when the room's last person does.
+Anyone in a room can seat a computer, which takes one of its four seats and is named easy-1, easy-2, hard-1 and so on. It plays by the same rules as you, sees only its own targets, and moves within a second. It always takes the most points that it can get on a move. When it can get none, an easy one moves at random, and a hard one works toward its words. Computers stay for the next match, and go when the room's last person does.
 
 NOTES.md has the finer rules, and REVIEWS.md has what reviewers found.
 
@@ -55,7 +57,7 @@ NOTES.md has the finer rules, and REVIEWS.md has what reviewers found.
 - Nobody ever holds a target that the tiles in the bag and on the floor can't spell.
 - A target leaves its hand exactly when it scores or can't be spelled any more. A hand has four places and never grows. It starts short, or loses a place, only if the deck has nothing that could be dealt at that moment.
 - No word is dealt twice in a match, or while it reads on the floor. The length of each new target is only tested.
-- What a room writes for you doesn't depend on the deck or on other players' targets, except through which words score, which words you're dealt, and whether someone has run out of targets. That covers the first screen, each turn's report, the notice of a lost target, `look`, `try`, a refused move or `join`, the screen after a missed turn, someone leaving and the result. The proof takes the opening floor and bag as given, and says nothing of timing. That the server passes each message to the right connection is only tested.
+- What a room writes for you doesn't depend on the deck or on other players' targets, except through which words score, which words you're dealt, and whether someone has run out of targets. That covers the first screen, each turn's report, the notice of a lost target, `look`, `try`, `hint`, a refused move, `join`, `bot` or `dismiss`, the screen after a missed turn, someone leaving and the result. The proof takes the opening floor and bag as given, and also the moves that the others choose, be they people or computers. It says nothing of timing. That the server passes each message to the right connection is only tested.
 
 **Turns**
 - A move is accepted exactly when the match is on, it's that player's turn and the move is legal. The turn then goes to the next player, and a refused move changes nothing.
@@ -64,7 +66,7 @@ NOTES.md has the finer rules, and REVIEWS.md has what reviewers found.
 - A match ends exactly when one player is left, everyone has had all their turns, a player has no target, the bag is empty or the floor is full. The winners are those with the highest score. Announcing the reason and the winners is only tested.
 
 **The clock**
-- A room has a clock exactly while a match is on. It starts afresh when the match starts, a move is accepted, a turn is missed or the player whose turn it is leaves. A refused move, a `join` or another player's leaving doesn't touch it.
+- A room has a clock exactly while it's a person's turn, so a computer never runs out of time. A person's clock starts afresh when the turn comes to them because the match starts, a move is accepted, a turn is missed or the player whose turn it is leaves. A refused move, a `join` or another player's leaving doesn't touch it.
 - Given the time and the limit, a room says that a player has run out of time exactly when it's their turn and it has lasted that long. Giving it the right time and limit, and asking within a second, are only tested.
 - A missed turn counts as one of that player's turns and passes to the next player. The floor, the bag, the deck, every score and every hand stay as they were.
 - A room asks for a player who runs out of time to be put out exactly when they missed their previous turn of that match too. Making them leave, and the line about time, are only tested.
@@ -72,15 +74,22 @@ NOTES.md has the finer rules, and REVIEWS.md has what reviewers found.
 **Rooms**
 - A room has at most four members, all different. While a match is on they're its players, in the same order, and each has a message written for them at every move. When it ends, the first of those who are left goes last.
 - A room lets a guest join exactly when it has a free seat and no match, and starts a match exactly when it has none and at least two members. Asking to join never starts, changes or ends a match.
-- A room's own code can't panic when a member starts a match, moves, leaves, looks, tries a move or runs out of time. That leaves out laying out the match, and the code that calls a room.
+- A room's own code can't panic when a member starts a match, moves, leaves, looks, tries a move, asks for a hint or runs out of time, and nor can a computer's choice of move. That leaves out laying out the match, and the code that calls a room.
+
+**Computers**
+- A computer's move, and a hint, are the same whatever the other players hold and whatever is in the deck.
+- A room makes a computer's move exactly when it's that computer's turn, and it sees what it saw when it chose. The move is legal, no other would have scored it more, and the match goes on as after a person's move. Any other choice changes nothing. That the server asks each computer for its move, and within a second, is only tested.
+- A room that has any members has a person. When the last one leaves, its computers and its match go too. Taking the empty room off the list is only tested.
+- A computer is seated exactly when the room has a free seat and no match. It goes last, under an unused name that tells its level and that no guest can have. Only a computer can be dismissed, and only between matches. The number in its name is only tested.
+- A room agrees to a hint exactly when it's that player's turn and all the others are computers. That the hint is hard's move is only tested.
 
 ## What's checked at run time
-That a guest who leaves a room, looks or tries a move is one of its members, that one who joins isn't, and that the word list is long enough.
+That a guest who leaves a room, looks, tries a move or asks for a hint is one of its members, that one who joins is a person and isn't, that a room where a computer is seated isn't empty, and that the word list is long enough.
 
 ## What's only tested
-Reading the options, the word list and commands, laying out and shuffling a match, drawing, what `try` shows, which room each guest is in, the advice that guests are given, delivering messages, and players who act at once or hang up. src/hall.tests has six guests act at random and checks what each of them hears, and plays two matches side by side that differ only in one hand. test/crowd.py plays 50 matches at once on the built server, with a list of half a million lines. src/main.tests times every turn of matches in which players type anything or nothing, and test/clock.py races a move against the real clock in 200 rooms at once.
+Reading the options, the word list and commands, laying out and shuffling a match, drawing, what `try` shows, which room each guest is in, the advice that guests are given and the order of refusals, how well hard plays, delivering messages, and players who act at once or hang up. src/hall.tests has six guests act at random and checks what each of them hears, and plays two matches side by side that differ only in one hand. test/crowd.py plays 50 matches at once on the built server, with a list of half a million lines. src/main.tests times every turn of matches in which players type anything or nothing, and test/clock.py races a move against the real clock in 200 rooms at once. src/strategy.tests checks a computer's choice against every move that could be typed, and src/hall.tests has its choices arrive late and out of order. test/computers.py follows hints through 200 matches against easy, winning about 185 with 18 points on average, and times 25 rooms of hard computers beside a flood of hints.
 
 ## Where things are
-In src/, the rules are lane, floor, reading, move, dealing, setup and game, and they use no ports. screen draws, and command parses. room keeps a match private, and writes what each member is told of it. hall is the state that connections share, talk serves one connection, and timekeeper ends the turns whose time is up.
+In src/, the rules are lane, floor, reading, move, dealing, setup and game, and they use no ports. screen draws, and command parses. computer has the levels and names, and strategy picks a move from one player's view. room keeps a match private, and writes what each member is told of it. hall is the state that connections share, talk serves one connection, timekeeper ends the turns whose time is up, and thinker makes the computers' moves.
 
-game_secrecy and room_secrecy prove that targets stay secret, and src/proofs/ has the lemmas about a tilt.
+game_secrecy and room_secrecy prove that targets stay secret, from computers too, and src/proofs/ has the lemmas about a tilt.
