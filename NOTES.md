@@ -1,7 +1,7 @@
 # Notes
 
 ## Open questions about the spec
-None.
+- What should `handover` do for a room's last person? The ticket has the match carry on, but that would leave only computers, which rule 13 forbids, and the ticket lists no refusal for it. For now they read the usual two lines and go, and the room closes with no further move. It could be refused instead.
 
 ## Rules that must always hold
 1. A tilt slides every loose tile as far as it can go, and never past another tile, a pillar or a wedge.
@@ -17,6 +17,8 @@ None.
 11. A computer doesn't cheat. Its moves, and hints, depend on nothing that a person in that seat couldn't see: never on another's targets, or on words yet to be dealt.
 12. A computer moves only on its own turn, exactly once, and legally. It never passes up the most points that it could score on that move.
 13. No room or match is ever left with only computers in it.
+14. A handover changes who sits in one seat, and nothing else in the match: not the floor, the bag, the words yet to be dealt, any seat's score or targets, the round, or which seat moves next. If it's by the last person, rule 13 comes first.
+15. A refused handover changes nothing.
 
 ## Other rules
 - The floor is 7 by 7. It starts with 5 pillars, none on an edge, and 10 loose tiles, none side by side.
@@ -34,13 +36,16 @@ None.
 - Players move in the order that they joined. Nobody can join during a match.
 - `try` works out of turn too, and shows only the player's own words.
 - Names of guests and rooms are 1 to 16 letters or digits, in any case. There are no passwords. `join` alone joins the room `temple`, and `rooms` lists at most 20. A guest who's turned away is told how to open another room.
-- A computer is seated last, and counts as a player in every way. Its name is its level, a hyphen and the lowest number that gives a name unused in that room, so no person can have it.
+- `bot` seats a computer last. A computer counts as a player in every way. Its name is its level, a hyphen and the lowest number that gives a name unused in that room, so no person can have it.
 - `bot` and `dismiss` are refused, in this order, for a level other than easy or hard, outside a room, during a match, and for a full room or a name that's no computer's there.
 - A guest who's alone in a room is told of `bot` when they join it, and when they type `start`.
 - A computer moves within a second, however the turn came to it, and its work doesn't hold up people in other rooms.
 - When no move scores for it, easy makes any legal move, and hard works toward its words. With words.txt and two players, hard beats easy in at least two matches out of three, and averages at least 12 points.
 - `hint` gives a move that hard could make in the player's seat. It changes nothing, doesn't touch the clock and is shown to nobody else. It's refused as `look` is, then if another person is in the match, and then out of turn.
-- When a room's last person goes, in any way, its match ends with no further move, its computers go and it closes. Otherwise computers stay for the next match, which a person has to start.
+- `handover` puts a computer in a player's seat during a match, on their turn or not, even in a full room. It's named as by `bot`, has their place, score, targets and remaining turns, and is then a computer like any other. If it was their turn, their clock stops and the computer takes that turn. Another person's clock runs on.
+- The room, with the one who goes, reads "ann hands the seat to hard-1." and "ann leaves temple." Those who stay then get their screens. The one who goes stays connected, is told no more of the match and can't take the seat back.
+- `handover` is refused, in this order, for a level other than easy or hard, outside a room, and when no match is on.
+- When a room's last person goes, in any way, even by `handover`, its match ends with no further move, its computers go and it closes. Otherwise computers stay for the next match, which a person has to start.
 - A mistyped command gets advice, and a line of over 256 bytes is skipped, with that guest's messages held until it ends. Before a name is given, such a line or a minute's silence ends the connection.
 - A guest with more than 64 KB waiting to be sent is disconnected.
 
