@@ -12,6 +12,7 @@ pub type Command =
   | rooms
   | join(Name)
   | leave
+  | handover(Level)
   | bot(Level)
   | dismiss(Text)
   | start
@@ -53,6 +54,8 @@ pub fn help(turn_seconds: Int) -> Text {
     hint               get a move to try, if all the other players are computers
     look               draw the floor again
     leave              leave your room, and give up its match
+    handover [LEVEL]   leave a match, and have an easy or hard computer play on in
+                       your seat (easy, if you don't say), if another person stays
     help, quit
     """
 }
@@ -84,6 +87,14 @@ fn parse_move(words: [Str]) -> Move {
   }
 }
 
+fn parse_level(words: [Str]) -> Level {
+  match words {
+    [] => :easy
+    [typed] if Level.from_name(typed) is some(level) => level
+    else => fail Mistake { advice: "A computer is easy or hard." }
+  }
+}
+
 // Returns none for a blank line.
 pub fn parse(line: [u8]) -> Command? fails Mistake {
   text = line.lower_ascii().utf8_lossy()
@@ -94,9 +105,8 @@ pub fn parse(line: [u8]) -> Command? fails Mistake {
     ["quit"] => :quit
     ["rooms"] => :rooms
     ["leave"] => :leave
-    ["bot"] => :bot(:easy)
-    ["bot", typed] if Level.from_name(typed) is some(level) => :bot(level)
-    ["bot", ..] => fail Mistake { advice: "A computer is easy or hard." }
+    ["handover", ..] => :handover(parse_level(words[1..]))
+    ["bot", ..] => :bot(parse_level(words[1..]))
     ["dismiss", ..] => :dismiss(words[1..].join(" "))
     ["start"] => :start
     ["look"] => :look

@@ -413,6 +413,15 @@ pub fn Game.without(self, name: Str) -> Game {
   after
 }
 
+// The match once `successor` has taken this player's seat.
+pub fn Game.handed_over(self, name: Str, successor: Str) -> Game {
+  proved require @names().has(name)
+
+  var after = copy self
+  after.players[@seat_of(name)].name = successor
+  after
+}
+
 pub data Standing { name: Text, score: Int }
 
 // All that one player may know.

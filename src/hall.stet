@@ -3,7 +3,7 @@ import random
 import shared_state { KeyQueue, SharedState, Table, Tx, Visitor }
 import tasks
 import ./command { Command, Mistake }
-import ./computer { is_person }
+import ./computer { Level, is_person }
 import ./game { min_players }
 import ./name { Name }
 import ./room { Message, Room }
@@ -93,6 +93,7 @@ pub fn Hall.obey(edit self, edit tx: Tx, name: Str, order: Command, words: WordL
     :rooms => @tell(edit tx, name, @room_list())
     :join(room) => @join(edit tx, name, room)
     :leave => @leave(edit tx, name, @room_of(name))
+    :handover(level) => @hand_over(edit tx, name, level)
     :bot(level) => {
       room = @room_of(name)
       seated = @rooms.at_to_edit(room).seat_computer(level)
@@ -197,11 +198,27 @@ fn Hall.announce_leaving(edit self, edit tx: Tx, name: Str, room_name: Str) {
 
 fn Hall.leave(edit self, edit tx: Tx, name: Str, room_name: Str) {
   @announce_leaving(edit tx, name, room_name)
+  messages = @rooms.at_to_edit(room_name).leave(name, Clock.monotonic())
+  @finish_leaving(edit tx, name, room_name, messages)
+}
+
+fn Hall.hand_over(edit self, edit tx: Tx, name: Str, level: Level) {
+  room_name = @room_of(name)
+  var room = copy @rooms.at(room_name)
+  handover = room.hand_over(name, level)
+
+  // The room is told as it was, so that the one who goes reads this too.
+  @tell_room(edit tx, room_name, "{name} hands the seat to {handover.successor}.")
+  @announce_leaving(edit tx, name, room_name)
+  @rooms.put(room_name, room)
+  @finish_leaving(edit tx, name, room_name, handover.screens)
+}
+
+// The room has let this guest go, and `screens` are for those who stay.
+fn Hall.finish_leaving(edit self, edit tx: Tx, name: Str, room_name: Str, screens: [Message]) {
   @guests.at_to_edit(name).room = none
-  edit room = @rooms.at_to_edit(room_name)
-  messages = room.leave(name, Clock.monotonic())
-  if room.members.is_empty() { @rooms.remove(room_name) }
-  @show_turn(edit tx, room_name, messages)
+  if @rooms.at(room_name).members.is_empty() { @rooms.remove(room_name) }
+  @show_turn(edit tx, room_name, screens)
 }
 
 fn Hall.start(edit self, edit tx: Tx, name: Str, take setup: Setup) {

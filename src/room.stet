@@ -150,6 +150,26 @@ pub fn Room.leave(edit self, name: Str, now: MonotonicTime) -> List<Message> {
   messages
 }
 
+// The computer that takes a seat, and what those who stay are shown of their match.
+pub data Handover { successor: Text, screens: List<Message> }
+
+// Puts a computer in this member's seat. If no person is left, the computers and the match go too.
+pub fn Room.hand_over(edit self, name: Str, level: Level) -> Handover fails Mistake {
+  require @members.has(name)
+
+  successor = computer.new_name(level, @members)
+  current = @current_game().handed_over(name, successor)
+  members = @members.map(each => if each == name { successor } else { each })
+  if not members.any(each => is_person(each)) {
+    self = Room {}
+    return Handover { successor, screens: [] }
+  }
+
+  messages = screens(members, current)
+  self = settled(members, current, @turn_began)
+  Handover { successor, screens: messages }
+}
+
 pub fn Room.start(edit self, take setup: Setup, now: MonotonicTime) -> List<Message> fails Mistake {
   claim succeeds == (old @game is none and old @members.size >= min_players)
   claim never panics
