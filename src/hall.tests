@@ -559,13 +559,14 @@ test "a hint that's ready only after its turn has run out isn't given" {
   expect not hall.give_hint(edit tx, "ann", choice) and hall.hear("ann") == ""
 }
 
-// One step of a guest who may also seat computers, dismiss them and ask for hints.
+// One step of a guest who may also seat computers, dismiss them, ask for hints and hand over.
 fn order_among_computers(seen: Text?, edit rng: random.Rng) -> Command {
   match rng.below(20) {
     0..=3 if seen is none => :bot(computer.Level.all[rng.below(2)])
     4 => :dismiss(["easy-1", "hard-1", "ann"][rng.below(3)])
     5 => :hint
     6 => :leave
+    7 => :handover(computer.Level.all[rng.below(2)])
     else => some_order(seen, edit rng)
   }
 }
@@ -623,3 +624,68 @@ test "whatever a crowd does, a computer moves just on its turn, and is never lef
 }
 
 test "a crowd that plays for long sees computers move" { expect watch_computers(1, 3000) >= 20 }
+
+test "a computer plays on with the score and the targets that it's handed" {
+  hands = ["CAT OIL ROSE STONE", "ONE SIR ORES LINER"]
+  setup = dealing_of("..Co.e .#.AO# .#.TS ....e . .#...#", "EILNORRSS", hands, "LION RISE")
+  var hall = hall_of("ann bob", setup)
+
+  // These four rounds score ROSE for ann and ORES for bob.
+  for (first, second) in [("wedge e3", "wedge e2"), ("drop s g1", "drop r e1")] {
+    hall.type_line("ann", "{first} right")
+    hall.type_line("bob", "{second} right")
+    for _ in 0..2 { hall.run_out() }
+  }
+
+  view = read_view(hall.rooms.at("temple").look("ann"))
+  expect view.round == 5 and view.turn == 0 and view.standings[0].score == 6
+  expect view.floor == sketch(wedge_floor) and view.bag == letters("EILNORS")
+  expect view.targets == words_in("CAT OIL LION STONE")
+
+  for name in ["ann", "bob"] { _ = hall.hear(name) }
+  hall.type_line("ann", "handover")
+  expect hall.let_computer_move() and not hall.let_computer_move()
+  heard = hall.hear("bob")
+  expect heard.contains("\neasy-1 wedges c1 and tilts the floor left.\n")
+  expect heard.contains("\neasy-1 claims CAT for 3 points!\n") and heard.contains(" easy-1 9\n")
+  for secret in ["OIL", "LION", "STONE"] { expect not heard.contains(secret) }
+  expect hall.hear("ann") == "ann hands the seat to easy-1.\nann leaves temple.\n"
+}
+
+test "a computer isn't put out for the time or the miss of the player whose seat it took" {
+  var hall = hall_of("ann bob", seeded_setup(1)), tx = Tx.for_test()
+  for _ in 0..2 { hall.run_out() }
+  _ = tasks.sleep(121s)
+  expect hall.overdue_rooms(Clock.monotonic()) == ["temple"]
+  hall.type_line("ann", "handover")
+  _ = hall.hear("bob")
+  hall.call_time(edit tx, "temple")
+  expect hall.hear("bob") == "" and hall.let_computer_move()
+
+  // bob's own miss still stands.
+  hall.run_out()
+  expect hall.hear("bob").ends_with("bob ran out of time.\nbob leaves temple.\n")
+}
+
+test "a computer moves once if someone hands over while it's thinking" {
+  var hall = hall_of("ann hard-1 bob", seeded_setup(1)), tx = Tx.for_test()
+  hall.run_out()
+  choice = hall.think()
+  hall.type_line("ann", "handover")
+  if each(false, true) { expect hall.let_computer_move() }
+  hall.play_choice(edit tx, "temple", choice)
+  while hall.let_computer_move() {}
+  heard = hall.hear("bob")
+  expect heard.count("tilts the floor") == 1 and mover_is_reader(heard)
+}
+
+test "no computer moves once the last person has handed over" {
+  var hall = hall_of("ann hard-1", seeded_setup(1)), tx = Tx.for_test()
+  hall.run_out()
+  choice = (copy hall).think()
+  _ = hall.hear("ann")
+  hall.type_line("ann", "handover hard")
+  hall.play_choice(edit tx, "temple", choice)
+  expect hall.rooms.is_empty() and not hall.let_computer_move()
+  expect hall.hear("ann") == "ann hands the seat to hard-2.\nann leaves temple.\n"
+}

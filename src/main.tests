@@ -872,3 +872,25 @@ test "a handover by the last person closes the room" with scenarios {
     expect listen(last, 10s).text == "" and receive(first) == ""
   })
 }
+
+test "players who hand over at once get a computer each, unless nobody stays" with scenarios {
+  names = ["ann", "bob", "cy", "di"]
+  going = names[..each(3, 4)]
+  with_server(() => {
+    _ = start_match("temple", names)
+    replies = simulate(only: [], () => tasks.map(going, name => send(name, "handover\n")))
+    for number in 1..=going.size {
+      expect going.count(
+        name => replies.any(reply => reply.ends_with(handover_lines(name, "easy-{number}")))
+      ) == 1
+    }
+
+    if going.has("di") {
+      expect send("di", "join\n").starts_with("di joins temple. Here: di. Waiting")
+    } else {
+      heard = receive("di")
+      seats = onlooker.read_view(send("di", "look\n")).standings.map(each => each.name)
+      expect movers_in(heard) == seats[..3] and heard.ends_with(move_prompt)
+    }
+  })
+}
