@@ -416,6 +416,15 @@ pub fn Game.without(self, name: Str) -> Game {
 // The match once `successor` has taken this player's seat.
 pub fn Game.handed_over(self, name: Str, successor: Str) -> Game {
   proved require @names().has(name)
+  claim result.floor == @floor and result.bag == @bag and result.deck == @deck
+  claim result.round == @round and result.turn == @turn
+  claim result.players.size == @players.size and every seat, player in @players {
+    result.players[seat]
+      == if seat == @seat_of(name) { Player { ..player, name: successor } } else { player }
+  }
+
+  // Unlike leaving, this never cuts the others' match short.
+  claim result.ending() == @ending()
 
   var after = copy self
   after.players[@seat_of(name)].name = successor

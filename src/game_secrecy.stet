@@ -69,3 +69,10 @@ pub proof fn departures_agree(a: Game, b: Game, viewer: Str, leaver: Str) {
   claim looks_same(a.without(leaver), b.without(leaver), viewer)
   claim deals_same(a.without(leaver), b.without(leaver), viewer)
 }
+
+pub proof fn handovers_agree(a: Game, b: Game, viewer: Str, leaver: Str, successor: Str) {
+  require looks_same(a, b, viewer), a.ending() is none, b.ending() is none
+  require a.names().has(leaver), leaver != viewer, successor != viewer
+  claim looks_same(a.handed_over(leaver, successor), b.handed_over(leaver, successor), viewer)
+  claim deals_same(a.handed_over(leaver, successor), b.handed_over(leaver, successor), viewer)
+}

@@ -156,6 +156,27 @@ pub data Handover { successor: Text, screens: List<Message> }
 // Puts a computer in this member's seat. If no person is left, the computers and the match go too.
 pub fn Room.hand_over(edit self, name: Str, level: Level) -> Handover fails Mistake {
   require @members.has(name)
+  spec stays_open = any each in (old @members) { each != name and is_person(each) }
+  claim succeeds == (old @game is not none)
+  claim never panics
+  claim if fails { identical(self, old self) }
+  claim if succeeds {
+    computer.level_of(result.successor) == level and not (old @members).has(result.successor)
+  }
+
+  claim if succeeds and stays_open and old @game is some(before) {
+    @game is some(after)
+      and after == before.handed_over(name, result.successor)
+      and are_screens(result.screens, after)
+      and @turn_began == if before.mover() == name { none } else { old @turn_began }
+  }
+
+  claim if succeeds and not stays_open { @members.is_empty() and @game is none }
+
+  // The one who goes has no seat any more, and isn't shown the match.
+  claim if succeeds {
+    not @members.has(name) and is_for_each(result.screens, @members)
+  }
 
   successor = computer.new_name(level, @members)
   current = @current_game().handed_over(name, successor)

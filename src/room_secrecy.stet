@@ -11,6 +11,7 @@ type Request =
   | seat_computer(Level)
   | dismiss(Text)
   | leave(MonotonicTime)
+  | hand_over(Level)
   | start(Setup, MonotonicTime)
   | play(Move, MonotonicTime)
   | play_choice(Choice, MonotonicTime)
@@ -37,6 +38,7 @@ fn outcome(before: Room, name: Str, request: Request) -> Outcome fails nothing {
       []
     }
     :leave(now) => after.leave(name, now)
+    :hand_over(level) => after.hand_over(name, level).screens
     :start(setup, now) => after.start(setup, now)
     :play(move, now) => after.play(name, move, now)
     :play_choice(choice, now) => after.play_choice(choice, now)
@@ -158,6 +160,29 @@ pub proof fn leaving_keeps_secrets(a: Room, b: Room, viewer: Str, leaver: Str, n
   }
 }
 
+pub proof fn handing_over_keeps_secrets(a: Room, b: Room, viewer: Str, leaver: Str, level: Level) {
+  require rooms_look_same(a, b, viewer), a.members.has(leaver), leaver != viewer, is_person(viewer)
+  claim if outcome(a, leaver, :hand_over(level)) returns one
+      and outcome(b, leaver, :hand_over(level)) returns other {
+    tells_same(one, other, viewer)
+  }
+
+  if a.game is some(x)
+      and b.game is some(y)
+      and computer.new_name(level, a.members) returns successor
+      and outcome(a, leaver, :hand_over(level)) returns one
+      and outcome(b, leaver, :hand_over(level)) returns other {
+    game.handovers_agree(x, y, viewer, leaver, successor)
+    outcomes_agree(
+      one,
+      other,
+      x.handed_over(leaver, successor),
+      y.handed_over(leaver, successor),
+      viewer,
+    )
+  }
+}
+
 pub proof fn starting_keeps_secrets(
   a: Room,
   b: Room,
@@ -208,9 +233,12 @@ pub proof fn moving_keeps_secrets(
   if a.game is some(x) and b.game is some(y) {
     game.refusals_agree(x, y, viewer, mover, move)
     game.turns_agree(x, y, viewer, mover, move)
-    if x.played(mover, move) returns next_x and y.played(mover, move) returns next_y {
+    if x.played(mover, move) returns next_x
+        and y.played(mover, move) returns next_y
+        and outcome(a, mover, :play(move, now)) returns one
+        and outcome(b, mover, :play(move, now)) returns other {
       news_agrees(x, y, viewer, mover, move, next_x, next_y)
-      screens_agree(next_x.after, next_y.after, viewer)
+      rooms_agree(one.after, other.after, next_x.after, next_y.after, viewer, now)
     }
   }
 }
@@ -248,6 +276,14 @@ proof fn screens_agree(a: Game, b: Game, viewer: Str) {
 
   game.targets_are_secret(a, b, viewer)
   game.endings_agree(a, b, viewer)  // Besides the view, this is all that a screen is drawn from.
+}
+
+proof fn rooms_agree(a: Room, b: Room, x: Game, y: Game, viewer: Str, began: MonotonicTime) {
+  require looks_same(x, y, viewer), deals_same(x, y, viewer)
+  require a.keeps(x), a.is_timed_from(began), b.keeps(y), b.is_timed_from(began)
+  claim rooms_look_same(a, b, viewer)
+
+  screens_agree(x, y, viewer)
 }
 
 proof fn outcomes_agree(one: Outcome, other: Outcome, a: Game, b: Game, viewer: Str) {
