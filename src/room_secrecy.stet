@@ -153,10 +153,14 @@ pub proof fn leaving_keeps_secrets(a: Room, b: Room, viewer: Str, leaver: Str, n
       and outcome(b, leaver, :leave(now)) returns other {
     game.departures_agree(x, y, viewer, leaver)
     prove any each in a.members { each != leaver and is_person(each) }
-    prove one.after.keeps(x.without(leaver)) and are_screens(one.sent, x.without(leaver))
-    prove other.after.keeps(y.without(leaver)) and are_screens(other.sent, y.without(leaver))
-    prove x.mover() == y.mover() and x.without(leaver).mover() == y.without(leaver).mover()
-    outcomes_agree(one, other, x.without(leaver), y.without(leaver), viewer)
+    next_x = x.without(leaver)
+    next_y = y.without(leaver)
+    prove one.after.keeps(next_x) and are_screens(one.sent, next_x)
+    prove other.after.keeps(next_y) and are_screens(other.sent, next_y)
+    began: MonotonicTime? = if x.mover() == leaver { now } else { a.turn_began }
+    prove x.mover() == y.mover()
+    rooms_agree(one.after, other.after, next_x, next_y, viewer, began)
+    outcomes_agree(one, other, next_x, next_y, viewer)
   }
 }
 
@@ -278,7 +282,7 @@ proof fn screens_agree(a: Game, b: Game, viewer: Str) {
   game.endings_agree(a, b, viewer)  // Besides the view, this is all that a screen is drawn from.
 }
 
-proof fn rooms_agree(a: Room, b: Room, x: Game, y: Game, viewer: Str, began: MonotonicTime) {
+proof fn rooms_agree(a: Room, b: Room, x: Game, y: Game, viewer: Str, began: MonotonicTime?) {
   require looks_same(x, y, viewer), deals_same(x, y, viewer)
   require a.keeps(x), a.is_timed_from(began), b.keeps(y), b.is_timed_from(began)
   claim rooms_look_same(a, b, viewer)
