@@ -60,7 +60,7 @@ NOTES.md has the finer rules, and REVIEWS.md has what reviewers found.
 - Nobody ever holds a target that the tiles in the bag and on the floor can't spell.
 - A target leaves its hand exactly when it scores or can't be spelled any more. A hand has four places and never grows. It starts short, or loses a place, only if the deck has nothing that could be dealt at that moment.
 - No word is dealt twice in a match, or while it reads on the floor. The length of each new target is only tested.
-- What a room writes for you doesn't depend on the deck or on other players' targets, except through which words score, which words you're dealt, and whether someone has run out of targets. That covers the first screen, each turn's report, the notice of a lost target, `look`, `try`, `hint`, a refused move, `join`, `bot` or `dismiss`, the screen after a missed turn, someone leaving and the result. The proof takes the opening floor and bag as given, and also the moves that the others choose, be they people or computers. It says nothing of timing. That the server passes each message to the right connection is only tested.
+- What a room writes for you doesn't depend on the deck or on other players' targets, except through which words score, which words you're dealt, and whether someone has run out of targets. That covers the first screen, each turn's report, the notice of a lost target, `look`, `try`, `hint`, a refused move, `join`, `bot` or `dismiss`, the screen after a missed turn, someone else's leaving or handover, and the result. The proof takes the opening floor and bag as given, and also the moves that the others choose, be they people or computers. It says nothing of timing. That the server passes each message to the right connection is only tested.
 
 **Turns**
 - A move is accepted exactly when the match is on, it's that player's turn and the move is legal. The turn then goes to the next player, and a refused move changes nothing.
@@ -77,20 +77,26 @@ NOTES.md has the finer rules, and REVIEWS.md has what reviewers found.
 **Rooms**
 - A room has at most four members, all different. While a match is on they're its players, in the same order, and each has a message written for them at every move. When it ends, the first of those who are left goes last.
 - A room lets a guest join exactly when it has a free seat and no match, and starts a match exactly when it has none and at least two members. Asking to join never starts, changes or ends a match.
-- A room's own code can't panic when a member starts a match, moves, leaves, looks, tries a move, asks for a hint or runs out of time, and nor can a computer's choice of move. That leaves out laying out the match, and the code that calls a room.
+- A room's own code can't panic when a member starts a match, moves, leaves, hands over, looks, tries a move, asks for a hint or runs out of time, and nor can a computer's choice of move. That leaves out laying out the match, and the code that calls a room.
 
 **Computers**
 - A computer's move, and a hint, are the same whatever the other players hold and whatever is in the deck.
 - A room makes a computer's move exactly when it's that computer's turn, and it sees what it saw when it chose. The move is legal, no other would have scored it more, and the match goes on as after a person's move. Any other choice changes nothing. That the server asks each computer for its move, and within a second, is only tested.
-- A room that has any members has a person. When the last one leaves, its computers and its match go too. Taking the empty room off the list is only tested.
+- A room that has any members has a person. When the last one leaves or hands over, its computers and its match go too. Taking the empty room off the list is only tested.
 - A computer is seated exactly when the room has a free seat and no match. It goes last, under an unused name that tells its level and that no guest can have. Only a computer can be dismissed, and only between matches. The number in its name is only tested.
 - A room agrees to a hint exactly when it's that player's turn and all the others are computers. That the hint is hard's move is only tested.
 
+**Handing over**
+- A room agrees to a handover exactly when a match is on, and is unchanged if it refuses. The two refusals that come before a room is asked are only tested.
+- If another person stays, the match goes on, and all that changes in it is the name on that player's seat. The floor, the bag, the deck, every score and hand, the round and the seat that moves next stay as they were. The new name is an unused one of a computer of the level that was asked for.
+- If it was that player's turn, their clock goes. Another person's runs on.
+- The one who goes is no longer a member, and the room writes a screen for just those who stay. The two lines that announce it are only tested.
+
 ## What's checked at run time
-That a guest who leaves a room, looks, tries a move or asks for a hint is one of its members, that one who joins is a person and isn't, that a room where a computer is seated isn't empty, and that the word list is long enough.
+That a guest who leaves a room, hands over, looks, tries a move or asks for a hint is one of its members, that one who joins is a person and isn't, that a room where a computer is seated isn't empty, and that the word list is long enough.
 
 ## What's only tested
-Reading the options, the word list and commands, laying out and shuffling a match, drawing, what `try` shows, which room each guest is in, the advice that guests are given and the order of refusals, how well hard plays, delivering messages, and players who act at once or hang up. src/hall.tests has six guests act at random and checks what each of them hears, and plays two matches side by side that differ only in one hand. test/crowd.py plays 50 matches at once on the built server, with a list of half a million lines. src/main.tests times every turn of matches in which players type anything or nothing, and test/clock.py races a move against the real clock in 200 rooms at once. src/strategy.tests checks a computer's choice against every move that could be typed, and src/hall.tests has its choices arrive late and out of order. test/computers.py follows hints through 200 matches against easy, winning about 185 with 18 points on average, and times 25 rooms of hard computers beside a flood of hints.
+Reading the options, the word list and commands, laying out and shuffling a match, drawing, what `try` shows, which room each guest is in, the advice that guests are given and the order of refusals, how well hard plays, delivering messages, and players who act at once or hang up. src/hall.tests has six guests act at random and checks what each of them hears, and plays two matches side by side that differ only in one hand. test/crowd.py plays 50 matches at once on the built server, with a list of half a million lines. src/main.tests times every turn of matches in which players type anything or nothing, and test/clock.py races a move against the real clock in 200 rooms at once. src/strategy.tests checks a computer's choice against every move that could be typed, and src/hall.tests has its choices arrive late and out of order, while guests leave and hand over. test/computers.py follows hints through 200 matches against easy, winning about 185 with 18 points on average, and times 25 rooms of hard computers beside a flood of hints.
 
 ## Where things are
 In src/, the rules are lane, floor, reading, move, dealing, setup and game, and they use no ports. screen draws, and command parses. computer has the levels and names, and strategy picks a move from one player's view. room keeps a match private, and writes what each member is told of it. hall is the state that connections share, talk serves one connection, timekeeper ends the turns whose time is up, and thinker makes the computers' moves.
