@@ -36,3 +36,29 @@ The spec was silent on these. The owner has since given each turn a clock, and s
 4. **The host's list can make hands uneven.** With CAT and 15 words of 7 letters, the first player always gets CAT. Bots scored no word in nine matches on a list of only 7-letter words. On a mixed list, words of 6 and 7 letters are hardly ever dealt. The server could warn about such a list, or refuse it.
 5. **A short list keeps few secrets, and can end a match early.** With 16 words and four players, all are dealt at once, so the other 12 are your opponents' and none is replaced. The minimum could be higher.
 6. **If the first player leaves, the second misses their chance to go first.** With ann, bob and cy, ann leaves and the next match starts with cy. The order could stay as it is in that case.
+
+## 2027-01-06: review after the clock, computers and handovers
+
+No bug was found.
+
+### Tried
+- 400 matches over TCP, 80 at a time on each of five word lists, against a separate model. Players moved, asked for hints, ran out of time, left, hung up and handed over at random. Every floor, bag, score, turn, computer's name and winner agreed. Each hint took the most points, and no computer passed up points for the targets that it was handed.
+- `handover` typed twice, with odd case, spaces and levels, at 256 and 257 bytes, half typed as time ran out, before and after `quit`, and followed at once by a close or a reset. One whose line is never ended counts as hanging up.
+- 200 handovers just as time ran out. Each turn was either missed or taken by the computer, and never both.
+- 1,500 guests flooding `hint`, beside whom a computer moved in 0.01 s, and a shutdown during that. In another run, 1,500 guests asked for three hints each, and got them all.
+- 400 rooms running out of time together, on three lists. The next computer moved within 0.6 s. With 5,000 rooms and a limit of 5 s, no turn ended sooner than 5 s after `start`. One ended 4.4 s after its screen was read, but the one client that read them all may have been behind.
+- Bad values of `--turn-seconds`, a single core, the list of guards, and 900 matches of hints against one to three computers.
+
+### Gaps in the claims
+Each of these slips, planted in a copy, passed every proof. The tests caught each, and README.md now calls these jobs only tested.
+- Judging a second miss in a row by the first seat's record, whoever ran out of time.
+- Seating an easy computer for `bot hard`, and a hard one for `bot easy`.
+- Having every computer play as easy, whatever its name.
+- Announcing a handover, and keeping the room as it was.
+
+### For the owner to decide
+1. **Four good players often have their match cut short, even with words.txt.** With a person following hints against three hard computers, 71 of 300 matches ended with "A player has run out of targets", as early as round 11. In one, TEA took the last E, the person lost three targets at once, and the match was over. NOTES.md allows that ending, but README.md's advice to hosts blames only a short list. It ended 1 of 200 matches with three players, and none of 200 with two. Four players could get more tiles, or the others could play on.
+2. **The last person's `handover` says what doesn't happen.** ann, bob and easy-1 start, and ann and then bob hand over. bob reads "bob hands the seat to easy-3.", but the room closes with no result, and he isn't told so. This is the open question in NOTES.md. It could be refused, or say that the match has ended.
+3. **Words of 6 letters can be dealt while shorter ones are left.** Take words.txt, and put 20 words of 6 letters in place of those of 5. Then 101 of 200 first hands had one, as in PEN, PAN, SEED and DINNER. That follows NOTES.md's rule of the nearest length, where 4 and 6 tie. But README.md and NOTES.md also say that such words are dealt "only when shorter ones run out", which holds only if it means those of 5 letters. A tie could go to the shorter word.
+4. **Computers are late on a very busy server,** as README.md warns. With 5,000 rooms waiting at once, the slowest move took 4.4 s. None was lost. Rooms could be limited.
+5. **A player partway through an overlong line can be put out with no warning.** After 300 bytes with no line end, they missed two turns, and read of it only when they ended the line. The owner has settled that such messages are held, and this is the worst that comes of it.
