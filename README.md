@@ -51,6 +51,8 @@ If you have to go during a match, type `handover`, on your turn or not. You leav
 NOTES.md has the finer rules, and REVIEWS.md has what reviewers found.
 
 ## What's proved
+The proofs are about one match and its room. The server around them is only tested: that it gives the room the command that you typed, keeps the room's changes, and sends each message to the right connection. The *deck* below is the words that are yet to be dealt.
+
 **Tiles**
 - A tilt slides every loose tile as far as it can go toward the edge that's named. It keeps the tiles and pillars of each row or column in order, and leaves pillars and wedges where they are.
 - A move changes one square before the tilt, and takes from the bag only the tile that it drops. Neither that nor the tilt loses a tile or makes one.
@@ -60,19 +62,19 @@ NOTES.md has the finer rules, and REVIEWS.md has what reviewers found.
 - Nobody ever holds a target that the tiles in the bag and on the floor can't spell.
 - A target leaves its hand exactly when it scores or can't be spelled any more. A hand has four places and never grows. It starts short, or loses a place, only if the deck has nothing that could be dealt at that moment.
 - No word is dealt twice in a match, or while it reads on the floor. The length of each new target is only tested.
-- What a room writes for you doesn't depend on the deck or on other players' targets, except through which words score, which words you're dealt, and whether someone has run out of targets. That covers the first screen, each turn's report, the notice of a lost target, `look`, `try`, `hint`, a refused move, `join`, `bot` or `dismiss`, the screen after a missed turn, someone else's leaving or handover, and the result. The proof takes the opening floor and bag as given, and also the moves that the others choose, be they people or computers. It says nothing of timing. That the server passes each message to the right connection is only tested.
+- What a room writes for you gives away nothing of the deck or of other players' targets, except which words score, which words you're dealt, and whether someone has run out of targets. That covers its screens, reports, refusals and result, and `look`, `try` and `hint`. It leaves out what you might guess from the opening floor and bag, from the moves that people and computers choose, or from timing.
 
 **Turns**
 - A move is accepted exactly when the match is on, it's that player's turn and the move is legal. The turn then goes to the next player, and a refused move changes nothing.
 - Until a match ends, the player whose turn it is has a target, a tile to drop and a square for it.
 - When someone leaves, the floor, the bag and the deck stay as they were. The others keep their order, scores and targets, and none of them gains or loses a turn unless the match ends.
-- A match ends exactly when one player is left, everyone has had all their turns, a player has no target, the bag is empty or the floor is full. The winners are those with the highest score. Announcing the reason and the winners is only tested.
+- A match ends exactly when only one player is left, no person is left, everyone has had all their turns, a player has no target, the bag is empty or the floor is full. The winners are those with the highest score. Announcing the reason and the winners is only tested.
 
 **The clock**
 - A room has a clock exactly while it's a person's turn, so a computer never runs out of time. A person's clock starts afresh when the turn comes to them because the match starts, a move is accepted, a turn is missed or the player whose turn it is leaves. A refused move, a `join` or another player's leaving doesn't touch it.
 - Given the time and the limit, a room says that a player has run out of time exactly when it's their turn and it has lasted that long. Giving it the right time and limit, and asking within a second, are only tested.
 - A missed turn counts as one of that player's turns and passes to the next player. The floor, the bag, the deck, every score and every hand stay as they were.
-- A room asks for a player who runs out of time to be put out exactly when they missed their previous turn of that match too. Making them leave, and the line about time, are only tested.
+- A miss is recorded against that player alone, and stays until they move. Each match starts with none. Putting a player out for a second miss in a row, and announcing that time ran out, are only tested.
 
 **Rooms**
 - A room has at most four members, all different. While a match is on they're its players, in the same order, and each has a message written for them at every move. When it ends, the first of those who are left goes last.
@@ -81,15 +83,16 @@ NOTES.md has the finer rules, and REVIEWS.md has what reviewers found.
 
 **Computers**
 - A computer's move, and a hint, are the same whatever the other players hold and whatever is in the deck.
-- A room makes a computer's move exactly when it's that computer's turn, and it sees what it saw when it chose. The move is legal, no other would have scored it more, and the match goes on as after a person's move. Any other choice changes nothing. That the server asks each computer for its move, and within a second, is only tested.
+- A room makes a computer's move exactly when it's that computer's turn, and nothing that it can see has changed since it chose the move. Otherwise the room stays as it is. The move is legal, no other would have scored it more, and the match goes on as after a person's move. That each computer is asked for its move within a second, and plays at the level in its name, is only tested.
 - A room that has any members has a person. When the last one leaves or hands over, its computers and its match go too. Taking the empty room off the list is only tested.
-- A computer is seated exactly when the room has a free seat and no match. It goes last, under an unused name that tells its level and that no guest can have. Only a computer can be dismissed, and only between matches. The number in its name is only tested.
+- A computer is seated exactly when the room has a free seat and no match. It goes last, under an unused name. That the name has the level that you asked for, and the right number, is only tested.
+- No guest can have a computer's name. Only a computer can be dismissed, and only between matches.
 - A room agrees to a hint exactly when it's that player's turn and all the others are computers. That the hint is hard's move is only tested.
 
 **Handing over**
-- A room agrees to a handover exactly when a match is on, and is unchanged if it refuses. The two refusals that come before a room is asked are only tested.
-- If another person stays, the match goes on, and all that changes in it is the name on that player's seat. The floor, the bag, the deck, every score and hand, the round and the seat that moves next stay as they were. The new name is an unused one of a computer of the level that was asked for.
-- If it was that player's turn, their clock goes. Another person's runs on.
+- A room agrees to a handover exactly when a match is on, and is unchanged if it refuses. Refusing an unknown level, or a guest who's in no room, is only tested.
+- If another person stays, the match goes on, and all that changes in it is the name on that player's seat. The floor, the bag, the deck, every score and hand, the round and the seat that moves next stay as they were. The new name is a computer's, has the level that was asked for, and wasn't in use in that room.
+- If it was that player's turn, their clock stops. Another person's runs on.
 - The one who goes is no longer a member, and the room writes a screen for just those who stay. The two lines that announce it are only tested.
 
 ## What's checked at run time
