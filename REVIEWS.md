@@ -62,3 +62,22 @@ Each of these slips, planted in a copy, passed every proof. The tests caught eac
 3. **Words of 6 letters can be dealt while shorter ones are left.** Take words.txt, and put 20 words of 6 letters in place of those of 5. Then 101 of 200 first hands had one, as in PEN, PAN, SEED and DINNER. That follows NOTES.md's rule of the nearest length, where 4 and 6 tie. But README.md and NOTES.md also say that such words are dealt "only when shorter ones run out", which holds only if it means those of 5 letters. A tie could go to the shorter word.
 4. **Computers are late on a very busy server,** as README.md warns. With 5,000 rooms waiting at once, the slowest move took 4.4 s. None was lost. Rooms could be limited.
 5. **A player partway through an overlong line can be put out with no warning.** After 300 bytes with no line end, they missed two turns, and read of it only when they ended the line. The owner has settled that such messages are held, and this is the worst that comes of it.
+
+## 2027-01-07: review of screens, floods and long use
+
+No bug was found.
+
+### Tried
+- 540 matches against a separate model, five of whose six word lists had only two to four different letters, so that words overlap, nest and read twice. It checked 48,000 answers to `try`, on and off turn, and the stars, claims, lost targets and scores after 24,000 moves. One tilt claimed six words. No screen named another player's target before it scored.
+- 4,400 matches against computers on one connection, and 40,000 guests who each started a match and reset the connection. Memory stayed at 4 MB, and no room or socket was left over. A name was free again at once after `quit`, 2,000 times.
+- 1 and 50 guests flooding `start`, `rooms`, `try`, blank lines, bad names or one endless line, and `start` with a list of 2 million words. Beside them, a turn of 2 s lasted at most 2.06 s, and a computer moved within 0.02 s.
+- Bursts of 50,000 joins, bots or starts beside a guest who keeps reading, and who was never disconnected. A player who stopped reading was put out on time, and their name was freed later.
+- 180,000 lines of jumbled commands from six guests at once, with control bytes, bad UTF-8 and accented letters. Nothing panicked, and no reply had anything but plain ASCII.
+- SIGTERM and SIGINT during 30 matches, where nobody was told of a false win. The server paused for 7 s with a move waiting, which then counted. A minute's silence before a name, and after one.
+- Telnet's opening bytes, IPv6, a port in use, and a word list that's a folder, a binary or missing.
+
+### For the owner to decide
+1. **A wedge can leave a target that can never score, and it isn't replaced.** In one match ann held TIN, and the only T left was wedged on g6, where no word of 3 letters can begin. Her screen listed it like any other. Following hints with words.txt, she held such a target in 49 of 400 matches against three hard computers, and in 6 of 400 against one. That fits the settled rule that the supply is the bag plus the floor. A wedged tile could count only where the word fits around it.
+2. **With three or four weaker players, the floor often fills, and some get a turn fewer.** A person who dropped tiles at random against three easy computers had 122 of 200 matches end with "The floor is full", as early as round 10, and 92 of those partway through a round. It was 33 of 200 against two, and 7 of 200 for a person following hints against three. NOTES.md allows that ending, but `help` and README.md's "Playing" speak only of 15 rounds. They could mention it, or players could go on by wedging.
+3. **Against computers, a move that's just too late is played as the next turn's.** With a limit of 2 s, ann sent `drop C f3 right` after 2.4 s. She had missed round 1 and hard-1 had already tilted the floor, so it became her move in round 2, on a floor that it wasn't meant for. That follows NOTES.md, but the slip costs her two turns. A move that comes right after a miss could be refused.
+4. **Two small snags in typing.** `quit` or `help` at the first prompt becomes the guest's name, as in "Hello, quit." And a hint that's pasted with its full stop, as in `Try drop C f3 right.`, gets "Tilt left, right, up or down."
