@@ -689,3 +689,121 @@ test "no computer moves once the last person has handed over" {
   expect hall.rooms.is_empty() and not hall.let_computer_move()
   expect hall.hear("ann") == "ann hands the seat to hard-2.\nann leaves temple.\n"
 }
+
+// Plays four rounds, after which ann has 6 points and only CAT, bob has none and only OIL, and cy,
+// if he's there, has 3 points and no targets. No word is left to be dealt.
+fn hall_with_last_targets(has_cy: Bool) -> Hall {
+  var names = "ann bob", deck = "CAT OIL RUBY", bag = "ABCEILNORSTUY"
+  var moves: List<Str> = [
+    "drop r g1", "wedge g1", "drop u g2", "wedge g2", "drop b g3", "drop y g4",
+  ]
+  if has_cy {
+    names = "ann bob cy"
+    deck = "CAT OIL GUM RUBY"
+    bag = "ABCEGILMNORSTUUY"
+    moves += ["drop g a1", "wedge a1", "drop u a2", "drop m a3"]
+  }
+
+  setup = Setup { floor: sketch(". .#...# .# . . .#...#"), bag: letters(bag), deck: words_in(deck) }
+  var hall = hall_of(names, setup)
+  seats = names.words().list()
+  for turn, move in moves + ["drop c b1", "drop a d1"] {
+    hall.type_line(seats[turn % seats.size], "{move} up")
+  }
+
+  for seat, name in seats {
+    _ = hall.hear(name)
+    view = read_view(hall.look(name) else panic("the match is over"))
+    expect view.round == 5 and view.turn == 0 and view.standings[seat].score == [6, 0, 3][seat]
+    expect view.floor == sketch(".C.A .#...# .# . . .#...#") and view.bag == letters("EILNOST")
+    expect view.targets == words_in(["CAT", "OIL", ""][seat])
+  }
+
+  hall
+}
+
+// Goes on from there, until ann has claimed CAT and it's bob's turn.
+fn hall_where_ann_has_no_targets(has_cy: Bool = false) -> Hall {
+  var hall = hall_with_last_targets(has_cy)
+  hall.type_line("ann", "drop T g1 left")
+  for name in hall.guests.keys() { _ = hall.hear(name) }
+  hall
+}
+
+test "a match goes on when a player claims their last target, and only they are told" {
+  var hall = hall_with_last_targets(false)
+  hall.type_line("ann", "drop T g1 left")
+  (ann, bob) = (hall.hear("ann"), hall.hear("bob"))
+  common = ann.cut_text("Your targets: ").0
+  expect common.contains("\nann claims CAT for 3 points!\n")
+  expect ann == "{common}Your targets: none\nWaiting for bob.\n"
+  expect bob.starts_with("{common}Your targets: OIL (3)\nYour turn: ") and mover_is_reader(bob)
+}
+
+test "a player with no targets tries moves, makes them, and wins once nobody has a target" {
+  var hall = hall_where_ann_has_no_targets()
+  hall.type_line("bob", "drop O a7 left")
+  heard = hall.hear("ann")
+  expect heard.contains("Round 6 of 15") and mover_is_reader(heard)
+  hall.type_line("ann", "try drop I g7 left")
+  expect hall.hear("ann").ends_with("\nThat would make none of your targets. Nothing has moved.\n")
+
+  hall.type_line("ann", "drop I g7 left")
+  hall.type_line("bob", "drop L g7 left")
+  for name in ["ann", "bob"] {
+    ending = hall.hear(name).cut_text("\nbob claims OIL for 3 points!\n").1.map(rest => Text(rest))
+      else panic("bob didn't score")
+    expect ending.contains("|  ann 9\n") and ending.contains("|  bob 3\n")
+    expect ending.contains("\nNobody has a target left. ann wins!\n")
+  }
+}
+
+test "a player with no targets has the usual clock" {
+  var hall = hall_where_ann_has_no_targets()
+  hall.type_line("bob", "drop O a7 left")
+  _ = hall.hear("bob")
+  _ = tasks.sleep(120s)
+  expect hall.overdue_rooms(Clock.monotonic()).is_empty()
+  hall.run_out()
+  heard = hall.hear("bob")
+  expect heard.starts_with("ann ran out of time.\n") and mover_is_reader(heard)
+}
+
+test "a computer that's handed no targets still moves" {
+  level = each("easy", "hard")
+  var hall = hall_where_ann_has_no_targets()
+  hall.type_line("ann", "handover {level}")
+  hall.type_line("bob", "drop O a7 left")
+  _ = hall.hear("bob")
+  expect hall.let_computer_move() and not hall.let_computer_move()
+  heard = hall.hear("bob")
+  expect heard.starts_with("\n{level}-1 ") and heard.count("tilts the floor") == 1
+  expect heard.contains("Round 6 of 15") and heard.contains(" {level}-1 9\n")
+  expect mover_is_reader(heard)
+}
+
+test "a player with no targets gets a hint that they can play" {
+  var hall = hall_where_ann_has_no_targets()
+  hall.type_line("bob", "handover")
+  expect hall.let_computer_move()
+  _ = hall.hear("ann")
+  hall.type_line("ann", "hint")
+  hall.type_line("ann", hall.hear("ann").trim_prefix("Try ").trim_suffix(".\n"))
+  expect hall.hear("ann").ends_with("Your targets: none\nWaiting for easy-1.\n")
+}
+
+test "a match ends when the only player who has a target leaves" {
+  var hall = hall_where_ann_has_no_targets(has_cy: true)
+  hall.type_line("bob", "leave")
+  for name in ["ann", "cy"] {
+    heard = hall.hear(name)
+    expect heard.starts_with("bob leaves temple.\n")
+    expect heard.contains("\nNobody has a target left. ann wins!\n")
+  }
+}
+
+test "a match goes on when a player who has no targets leaves" {
+  var hall = hall_where_ann_has_no_targets(has_cy: true)
+  hall.type_line("cy", "leave")
+  expect hall.hear("ann").ends_with("Waiting for bob.\n") and mover_is_reader(hall.hear("bob"))
+}
