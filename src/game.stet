@@ -118,7 +118,7 @@ spec fn Game.has_reason(self, ending: Ending) -> Bool {
   match ending {
     :last_player => @players.size == 1
     :last_round => @round > last_round
-    :no_targets => any player in @players { player.targets.size == 0 }
+    :no_targets => every player in @players { player.targets.size == 0 }
     :empty_bag => @bag.size == 0
     :full_floor => every cells in @floor.rows {
       every cell in cells { cell is not :empty }
@@ -140,9 +140,12 @@ pub fn Game.ending(self) -> Ending? {
 
   claim if result is none { @turns_had(@turn) < last_round }
 
-  // While it's on, the player whose turn it is can drop a tile, and has a word to aim for.
+  // Nobody who has a word to aim for loses their turns because others have none.
+  claim every player in @players { player.targets.is_empty() or result != :no_targets }
+
+  // While it's on, the player whose turn it is can drop a tile.
   claim if result is none {
-    not @bag.is_empty() and not @players[@turn].targets.is_empty() and any row in 0..side {
+    not @bag.is_empty() and any row in 0..side {
       any column in 0..side { @floor.rows[row][column] is :empty }
     }
   }

@@ -264,7 +264,7 @@ fn Game.bears_out(self, reason: Str) -> Bool {
   match reason {
     "Only one player is left" => @players.size == 1
     "That was the last round" => @round == 16
-    "A player has run out of targets" => @players.any(player => player.targets.is_empty())
+    "Nobody has a target left" => @players.all(player => player.targets.is_empty())
     "The bag is empty" => @bag.is_empty()
     "The floor is full" => @floor.rows.all(cells => not cells.has(:empty))
     else => false

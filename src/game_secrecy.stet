@@ -23,8 +23,8 @@ pub proof fn targets_are_secret(a: Game, b: Game, viewer: Str) {
   claim a.view(viewer) == b.view(viewer)
 }
 
-// The rules let a deal tell the viewer two things: their own targets, and whether it left anyone
-// with none, which ends the match.
+// The rules let a deal tell the viewer two things: their own targets, and whether nobody has any,
+// which ends the match.
 pub spec fn deals_same(a: Game, b: Game, viewer: Str) -> Bool {
   a.players.size == b.players.size
     and a.has_reason(:no_targets) == b.has_reason(:no_targets)

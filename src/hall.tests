@@ -405,6 +405,28 @@ test "until bob scores, the others are sent the same text whatever he holds" (se
   }
 }
 
+test "the others are sent the same text whether or not cy has a target" (seed: u32) {
+  bag = letters("{"A".repeat(20)}{"B".repeat(20)}FFF")
+  var halls = ["ABA BAB", "ABA BAB FFF"].map(deck => {
+    hall_of("ann bob cy", Setup { floor: sketch(".A.B .#"), bag, deck: words_in(deck) })
+  })
+
+  var rng = random.new(seed)
+  for _ in 0..100 {
+    for name in crowd[..2] { expect halls[0].look(name) == halls[1].look(name) }
+    actor = crowd[rng.below(3)]
+    order = some_order(halls[0].look(actor), edit rng)
+    for edit hall in halls { hall.run(actor, order) }
+
+    // They may learn of it once neither of them has a target, or if cy scores.
+    heard = List.filled_by(2, i => crowd[..3].map(name => halls[i].hear(name)))
+    if heard[0].any(text => text.contains("Nobody has a target left.")) { break }
+    if heard[1].any(text => text.contains("cy claims")) { break }
+    expect heard[0][..2] == heard[1][..2]
+    if heard[0].any(text => text.contains("another match")) { break }
+  }
+}
+
 // Seats guests and computers in the temple, in this order, and starts a match.
 fn hall_of(names: Str, take setup: Setup) -> Hall {
   var hall = Hall {}, tx = Tx.for_test()
