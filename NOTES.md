@@ -19,6 +19,8 @@
 13. No room or match is ever left with only computers in it.
 14. A handover changes who sits in one seat, and nothing else in the match: not the floor, the bag, the words yet to be dealt, any seat's score or targets, the round, or which seat moves next. If it's by the last person, rule 13 comes first.
 15. A refused handover changes nothing.
+16. A match never ends for lack of targets while any player has one.
+17. Nothing tells me that another player has no targets, until nobody has one.
 
 ## Other rules
 - The floor is 7 by 7. It starts with 5 pillars, none on an edge, and 10 loose tiles, none side by side.
@@ -29,7 +31,8 @@
 - There's no limit on wedges. A wedged tile counts in words, and stays until one claims it.
 - A tilt may move nothing. A word counts only after the tilt, and tiles don't slide into the gap that it leaves until the next one.
 - A target that reads in two places scores once, and loses the tiles of both.
-- A match ends at once if the bag is empty, the floor is full, a player has no target, one player is left or no person is. Players who tie share the win.
+- A player with no targets reads "Your targets: none", and their hand stays empty. They keep their seat, score and clock, and can win. `try`, `hint` and `handover` work for them, and a computer with none still moves.
+- A match ends at once if no person is left, or else for the first of these reasons that applies: one player is left, the last round is over, nobody has a target, the bag is empty or the floor is full. Players who tie share the win.
 - A person's clock starts when their turn begins, even if that's because someone left, and nothing restarts or holds it. Nobody is timed outside a match, and a computer never is.
 - A move counts until the server has called time, about 50 ms after the limit, which allows for sending the player's screen. After that it's answered like any other that's typed then.
 - A second miss in a row goes as if that player had typed `leave` in its place, so it gives up their score even in the last round. They stay connected, and may join again. An accepted move wipes a player's miss, and each match starts with none.

@@ -8,7 +8,7 @@ A word game for two to four players, served over TCP to any line-by-line client.
 
 The word list has one word on each line, in either case. It needs at least 16 different words of 3 to 7 letters, A to Z, and other lines are skipped. words.txt has about 300.
 
-Give at least 60 words each of 3, 4 and 5 letters. A short list keeps few secrets, since players can guess each other's targets, and it can end a match early, when someone runs out of them. A lopsided list makes hands uneven: a length that's scarce goes to the earlier seats, and the others get whatever is nearest. Words of 6 and 7 letters are dealt only when shorter ones run out, and hardly ever score.
+Give at least 60 words each of 3, 4 and 5 letters. A short list keeps few secrets, since players can guess each other's targets, and players can run out of them. A lopsided list makes hands uneven: a length that's scarce goes to the earlier seats, and the others get whatever is nearest. Words of 6 and 7 letters are dealt only when shorter ones run out, and hardly ever score.
 
 There are no passwords, and nothing limits joining and leaving. The server is meant for people who trust each other.
 
@@ -28,6 +28,8 @@ Each player connects to that address with a client such as netcat or telnet, and
 On your turn, drop any letter from the shared bag on an empty square, or wedge a loose tile, and then tilt. Loose tiles slide until they meet a wall, a pillar `###`, a wedged tile `[A]` or each other. Above, `drop T g1 left` would send the C to a1 and stop the T against the A.
 
 You hold four secret targets. Every target that reads across or down after a tilt scores for its holder, whoever tilted. Its tiles then leave the match, and its holder is dealt another. Words of 3 to 7 letters score 3, 6, 10, 15 and 21 points, and the highest score after 15 rounds wins.
+
+If there's no word left to deal you, your hand shrinks. With no targets at all you still take your turns and can win, and nobody else is told.
 
 If your time runs out, you miss that turn. It counts as one of your 15, and nothing is dropped, tilted, scored or dealt. Miss two of your turns in a row, and you're put out of the room, as if you had typed `leave`.
 
@@ -62,13 +64,13 @@ The proofs are about one match and its room. The server around them is only test
 - Nobody ever holds a target that the tiles in the bag and on the floor can't spell.
 - A target leaves its hand exactly when it scores or can't be spelled any more. A hand has four places and never grows. It starts short, or loses a place, only if the deck has nothing that could be dealt at that moment.
 - No word is dealt twice in a match, or while it reads on the floor. The length of each new target is only tested.
-- What a room writes for you gives away nothing of the deck or of other players' targets, except which words score, which words you're dealt, and whether someone has run out of targets. That covers its screens, reports, refusals and result, and `look`, `try` and `hint`. It leaves out what you might guess from the opening floor and bag, from the moves that people and computers choose, or from timing.
+- What a room writes for you gives away nothing of the deck or of other players' targets, except which words score, which words you're dealt, and whether nobody has a target left. So it doesn't tell you that another player has none while anyone has one. That covers its screens, reports, refusals and result, and `look`, `try` and `hint`. It leaves out what you might guess from the opening floor and bag, from the moves that people and computers choose, or from timing.
 
 **Turns**
 - A move is accepted exactly when the match is on, it's that player's turn and the move is legal. The turn then goes to the next player, and a refused move changes nothing.
-- Until a match ends, the player whose turn it is has a target, a tile to drop and a square for it.
+- Until a match ends, somebody has a target, and the player whose turn it is has a tile to drop and a square for it.
 - When someone leaves, the floor, the bag and the deck stay as they were. The others keep their order, scores and targets, and none of them gains or loses a turn unless the match ends.
-- A match ends exactly when only one player is left, no person is left, everyone has had all their turns, a player has no target, the bag is empty or the floor is full. The winners are those with the highest score. Announcing the reason and the winners is only tested.
+- A match ends exactly when only one player is left, no person is left, everyone has had all their turns, nobody has a target, the bag is empty or the floor is full. The winners are those with the highest score. Announcing the reason and the winners is only tested.
 
 **The clock**
 - A room has a clock exactly while it's a person's turn, so a computer never runs out of time. A person's clock starts afresh when the turn comes to them because the match starts, a move is accepted, a turn is missed or the player whose turn it is leaves. A refused move, a `join` or another player's leaving doesn't touch it.

@@ -152,7 +152,7 @@ pub fn Game.ending(self) -> Ending? {
 
   if @players.size < min_players { return :last_player }
   if @round > last_round { return :last_round }
-  if @players.any(player => player.targets.is_empty()) { return :no_targets }
+  if @players.all(player => player.targets.is_empty()) { return :no_targets }
   if @bag.is_empty() { return :empty_bag }
   if not @floor.rows.any(cells => cells.has(:empty)) { return :full_floor }
   none

@@ -162,10 +162,10 @@ test "a miss stands against its player until they move" {
   expect not game.missed().mover_has_missed()
 }
 
-test "a match ends early if a player could do nothing" {
+test "a match ends early if nobody could score or drop a tile" {
   almost_full = ".TACGOD" + " XXXXXXX".repeat(6)
   (rows, bag, ending) = each(
-    ("CA DGO", "TX", Ending.no_targets),
+    ("CA DOG", "TX", Ending.no_targets),
     ("AC DGO", "T", Ending.empty_bag),
     (almost_full, "TX", Ending.full_floor),
   )
@@ -173,6 +173,20 @@ test "a match ends early if a player could do nothing" {
   expect game.ending() is none
   _ = game.play("ann", dropping('T', if ending is :full_floor { "a1" } else { "g1" }, :left))
   expect game.ending() == ending
+}
+
+test "a hand that's empty stays empty, even if the deck has a word that could be dealt" {
+  var game = game_with("", "ACDGOTXX", ["", "DOG"], deck: "CAT")
+  for name in names[..2] { _ = game.play(name, dropping('X', "a1", :down)) }
+  expect game.ending() is none and game.view("ann").targets == []
+}
+
+test "having no targets comes after the last player and the last round, and before the others" {
+  var game = game_with("XXXXXXX ".repeat(7), "", ["", ""])
+  expect game.ending() == :no_targets
+  game.round = last_round + 1
+  expect game.ending() == :last_round
+  expect game.without("bob").ending() == :last_player
 }
 
 test "play goes on in order when a player leaves" {

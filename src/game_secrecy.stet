@@ -67,7 +67,6 @@ pub proof fn departures_agree(a: Game, b: Game, viewer: Str, leaver: Str) {
   require looks_same(a, b, viewer), a.ending() is none, b.ending() is none
   require a.names().has(leaver), leaver != viewer
   claim looks_same(a.without(leaver), b.without(leaver), viewer)
-  claim deals_same(a.without(leaver), b.without(leaver), viewer)
 }
 
 pub proof fn handovers_agree(a: Game, b: Game, viewer: Str, leaver: Str, successor: Str) {

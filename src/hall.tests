@@ -77,12 +77,12 @@ test "each player hears of their own targets, and of others' only when they scor
 test "a match that ends because the deck has run out doesn't blame the tiles" {
   var hall = Hall {}, tx = Tx.for_test()
   for name in ["ann", "bob"] { hall.enter(name, "temple") }
-  setup = Setup { floor: sketch(".C.A"), bag: letters("ACDGOTT"), deck: ["CAT", "DOG"] }
+  setup = Setup { floor: sketch(".C.A"), bag: letters("ACDGOTT"), deck: ["CAT"] }
   hall.start(edit tx, "ann", setup)
 
-  // The bag can still spell both words after this.
+  // The bag can still spell the word after this.
   hall.type_line("ann", "drop t g1 left")
-  expect hall.hear("bob").contains("\nA player has run out of targets. ann wins!\n")
+  expect hall.hear("bob").contains("\nNobody has a target left. ann wins!\n")
 }
 
 // Lets the turn in the temple run out.

@@ -140,8 +140,13 @@ pub proof fn computers_move_as_people_do(a: Room, mover: Str, choice: Choice, no
   }
 }
 
+// Like a deal, leaving may tell the viewer that nobody has a target any more.
 pub proof fn leaving_keeps_secrets(a: Room, b: Room, viewer: Str, leaver: Str, now: MonotonicTime) {
   require rooms_look_same(a, b, viewer), a.members.has(leaver), leaver != viewer, is_person(viewer)
+  require if a.game is some(x) and b.game is some(y) {
+    deals_same(x.without(leaver), y.without(leaver), viewer)
+  }
+
   claim if outcome(a, leaver, :leave(now)) returns one
       and outcome(b, leaver, :leave(now)) returns other {
     tells_same(one, other, viewer)

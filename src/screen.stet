@@ -61,7 +61,7 @@ pub fn draw_view(view: View, name: Str) -> Text {
   [
     draw_floor(view.floor, [], notes),
     draw_bag(view.bag),
-    "Your targets: {targets}",
+    "Your targets: {if targets.is_empty() { "none" } else { targets }}",
     draw_turn(view, name),
   ].join("\n")
 }
@@ -118,7 +118,7 @@ pub fn draw_result(view: View, ending: game.Ending) -> Text {
   reason = match ending {
     :last_player => "Only one player is left."
     :last_round => "That was the last round."
-    :no_targets => "A player has run out of targets."
+    :no_targets => "Nobody has a target left."
     :empty_bag => "The bag is empty."
     :full_floor => "The floor is full."
   }

@@ -84,7 +84,7 @@ test "the result names just those with the highest score, whichever seats they h
 
 test "the result says why a match ended early" {
   (ending, reason) = each(
-    (game.Ending.no_targets, "A player has run out of targets."),
+    (game.Ending.no_targets, "Nobody has a target left."),
     (game.Ending.full_floor, "The floor is full."),
   )
   expect draw_result(sample_view(), ending).ends_with("\n{reason} bob wins!")
