@@ -43,7 +43,7 @@
 - `bot` and `dismiss` are refused, in this order, for a level other than easy or hard, outside a room, during a match, and for a full room or a name that's no computer's there.
 - A guest who's alone in a room is told of `bot` when they join it, and when they type `start`.
 - A computer moves within a second, however the turn came to it, and its work doesn't hold up people in other rooms.
-- When no move scores for it, easy makes any legal move, and hard works toward its words. With words.txt and two players, hard beats easy in at least two matches out of three, and averages at least 12 points.
+- When no move scores for it, easy makes any legal move, and hard works toward its words, or moves as easy does if it has none. With words.txt and two players, hard beats easy in at least two matches out of three, and averages at least 12 points.
 - `hint` gives a move that hard could make in the player's seat. It changes nothing, doesn't touch the clock and is shown to nobody else. It's refused as `look` is, then if another person is in the match, and then out of turn.
 - `handover` puts a computer in a player's seat during a match, on their turn or not, even in a full room. It's named as by `bot`, has their place, score, targets and remaining turns, and is then a computer like any other. If it was their turn, their clock stops and the computer takes that turn. Another person's clock runs on.
 - The room, with the one who goes, reads "ann hands the seat to hard-1." and "ann leaves temple." Those who stay then get their screens. The one who goes stays connected, is told no more of the match and can't take the seat back.

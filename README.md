@@ -46,7 +46,7 @@ If your time runs out, you miss that turn. It counts as one of your 15, and noth
 | `handover easy`, `handover hard` | leave during a match, and have a computer play on in your seat (`handover` alone is easy) |
 | `help`, `quit` | read the rules, or hang up |
 
-Anyone in a room can seat a computer, which takes one of its four seats and is named easy-1, easy-2, hard-1 and so on. It plays by the same rules as you, sees only its own targets, and moves within a second. It always takes the most points that it can get on a move. When it can get none, an easy one moves at random, and a hard one works toward its words. Computers stay for the next match, and go when the room's last person does.
+Anyone in a room can seat a computer, which takes one of its four seats and is named easy-1, easy-2, hard-1 and so on. It plays by the same rules as you, sees only its own targets, and moves within a second. It always takes the most points that it can get on a move. When it can get none, an easy one moves at random, and a hard one works toward its words, if it has any. Computers stay for the next match, and go when the room's last person does.
 
 If you have to go during a match, type `handover`, on your turn or not. You leave the room and stay connected, and a computer gets your place in the order, your score, your targets and your remaining turns. From then on it's a computer like any other, and you can't take the seat back. If you were the room's last person, the match ends and the room closes, since computers never play by themselves. No other way of going seats a computer.
 

@@ -44,9 +44,10 @@ pub fn Position.choose(self) -> Choice {
   best = moves.max_by(move => gain(move, @view)) else panic("a tile can be dropped")
   if gain(best, @view) > 0 { return Choice { position: self, move: best } }
 
+  // With no word to work toward, hard would keep to the first move, and give its empty hand away.
   move = match @level {
-    :easy => any_of(moves, @view)
-    :hard => most_promising(moves, @view)
+    :hard if not @view.targets.is_empty() => most_promising(moves, @view)
+    :easy | :hard => any_of(moves, @view)
   }
 
   Choice { position: self, move }

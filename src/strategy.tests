@@ -110,3 +110,11 @@ test "hard beats easy in two matches out of three, and averages 12 points" {
 
   expect 3 * wins >= 2 * match_count and total >= 12 * match_count
 }
+
+test "a computer with no targets doesn't keep to one square or one tilt" {
+  level = each(Level.all)
+  view = view_of("CA .#...# .# STA . .#...#", "EILNORT", "")
+  moves = List.filled_by(15, i => Position(level, View { ..view, round: i + 1 }).choose().move)
+  expect Set.of(moves.map(move => move.direction.name)).size > 2
+  expect Set.of(moves.map(move => (move.square.row, move.square.column))).size > 7
+}
