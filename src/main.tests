@@ -768,6 +768,18 @@ test "help explains computers and hints" with scenarios {
   })
 }
 
+test "help warns that a match may end before its 15 rounds" with scenarios {
+  with_server(() => {
+    arrive("ann")
+    expect send("ann", "help\n")
+      .replace("\n", " ")
+      .contains(
+        "after 15 rounds wins. A match ends sooner if the floor is full, the bag is empty, "
+          + "nobody has a target left or only one player remains."
+      )
+  })
+}
+
 fn handover_lines(name: Str, successor: Str) -> Text {
   "{name} hands the seat to {successor}.\n{name} leaves temple.\n"
 }
