@@ -31,3 +31,16 @@ test "any bytes are a command, a blank or a mistake" (
     expect not mistake.advice.is_empty()
   }
 }
+
+// A new way for a match to end needs a row here, and so has to be in the help.
+table warning_of(ending: game.Ending) -> Str {
+  :last_player => "only one player remains"
+  :last_round  => "after 15 rounds"
+  :no_targets  => "nobody has a target left"
+  :empty_bag   => "the bag is empty"
+  :full_floor  => "the floor is full"
+}
+
+test "help tells of every way that a match can end" {
+  expect help(120).replace("\n", " ").contains(warning_of(each(game.Ending.all)))
+}
