@@ -27,7 +27,7 @@ Each player connects to that address with a client such as netcat or telnet, and
 
 On your turn, drop any letter from the shared bag on an empty square, or wedge a loose tile, and then tilt. Loose tiles slide until they meet a wall, a pillar `###`, a wedged tile `[A]` or each other. Above, `drop T g1 left` would send the C to a1 and stop the T against the A.
 
-You hold four secret targets. Every target that reads across or down after a tilt scores for its holder, whoever tilted. Its tiles then leave the match, and its holder is dealt another. Words of 3 to 7 letters score 3, 6, 10, 15 and 21 points, and the highest score after 15 rounds wins.
+You hold four secret targets. Every target that reads across or down after a tilt scores for its holder, whoever tilted. Its tiles then leave the match, and its holder is dealt another. Words of 3 to 7 letters score 3, 6, 10, 15 and 21 points, and the highest score after 15 rounds wins. A match ends sooner if the floor is full, the bag is empty, nobody has a target left or only one player remains.
 
 If there's no word left to deal you, your hand shrinks. With no targets at all you still take your turns and can win, and nobody else is told.
 

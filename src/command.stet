@@ -37,7 +37,9 @@ pub fn help(turn_seconds: Int) -> Text {
     from the bag or wedge a loose tile, and then tilt the floor. Loose tiles slide
     until they meet a wall, a pillar ###, a wedged tile [A] or each other. Every
     target that then reads scores for its holder, whoever tilted, and its tiles
-    leave the match. The highest score after {game.last_round} rounds wins.
+    leave the match. The highest score after {game.last_round} rounds wins. A match ends sooner if
+    the floor is full, the bag is empty, nobody has a target left or only one
+    player remains.
 
     Each turn has a limit of {turn_seconds} s, and nothing stops the clock. If it runs out,
     you miss that turn. Miss two of your turns in a row, and you're out of the
