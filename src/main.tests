@@ -872,6 +872,26 @@ test "a handover is refused with the first reason that applies, and changes noth
   })
 }
 
+fn closing_lines(name: Str) -> Text {
+  "No other person is here, so the match ends.\n{name} leaves temple.\n"
+}
+
+test "the last person to hand over is told that the match ends" with scenarios {
+  with_sample_list(() => {
+    gather("temple", ["ann", "bob"])
+    _ = send("ann", "bot\nstart\n")
+    _ = receive("bob")
+    expect send("ann", "handover\n") == handover_lines("ann", "easy-2")
+    heard = receive("bob")
+    expect heard.starts_with(handover_lines("ann", "easy-2")) and heard.ends_with(move_prompt)
+
+    expect send("bob", "handover hard\n") == closing_lines("bob")
+    expect send("bob", "rooms\n").starts_with("No room is waiting")
+    expect send("bob", "join\n")
+      == "bob joins temple. Here: bob. Waiting for players.\n{bot_advice}"
+  })
+}
+
 test "a handover by the last person closes the room" with scenarios {
   (first, last) = each(("ann", "bob"), ("bob", "ann"))
   with_sample_list(() => {
