@@ -593,6 +593,19 @@ fn order_among_computers(seen: Text?, edit rng: random.Rng) -> Command {
   }
 }
 
+// Whatever a guest has just read of who comes to this room or goes from it is so.
+fn Hall.expect_seats_as_told(self, heard: Str, room: Str) {
+  members = @rooms.get(room).map(found => copy found.members) else []
+  for line in heard.lines() {
+    match line.trim_suffix(".").words().list() {
+      [name, "joins", ..] | [_, "hands", "the", "seat", "to", name] => expect members.has(name)
+      [name, "leaves", _] => expect not members.has(name)
+      ["No", "other", "person", ..] => expect not @rooms.has(room)
+      else => {}
+    }
+  }
+}
+
 // Computers take any time to think, so their choices come late and in any order. Returns how many
 // moves they made.
 fn watch_computers(seed: Int, steps: Int) -> Int {
@@ -623,7 +636,11 @@ fn watch_computers(seed: Int, steps: Int) -> Int {
         _ = tasks.sleep(60s)
         for room in hall.overdue_rooms(Clock.monotonic()) { hall.call_time(edit tx, room) }
       }
-      else => hall.run(actor, order_among_computers(hall.look(actor), edit rng))
+      else => {
+        room = copy hall.guests.at(actor).room
+        hall.run(actor, order_among_computers(hall.look(actor), edit rng))
+        hall.expect_seats_as_told(hall.hear(actor), room else hall.guests.at(actor).room else "")
+      }
     }
 
     hall.expect_rooms_in_order()

@@ -171,6 +171,8 @@ pub fn Room.hand_over(edit self, name: Str, level: Level) -> Handover fails Mist
       and @turn_began == if before.mover() == name { none } else { old @turn_began }
   }
 
+  // The computer that's named does have a seat, in a match that goes on.
+  claim if succeeds { @members.has(result.successor) and @game is not none }
   claim if succeeds and not stays_open { @members.is_empty() and @game is none }
 
   // The one who goes has no seat any more, and isn't shown the match.
