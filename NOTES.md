@@ -1,7 +1,7 @@
 # Notes
 
 ## Open questions about the spec
-- What should `handover` do for a room's last person? The ticket has the match carry on, but that would leave only computers, which rule 13 forbids, and the ticket lists no refusal for it. For now they read the usual two lines and go, and the room closes with no further move. It could be refused instead.
+None.
 
 ## Rules that must always hold
 1. A tilt slides every loose tile as far as it can go, and never past another tile, a pillar or a wedge.
@@ -47,6 +47,7 @@
 - `hint` gives a move that hard could make in the player's seat. It changes nothing, doesn't touch the clock and is shown to nobody else. It's refused as `look` is, then if another person is in the match, and then out of turn.
 - `handover` puts a computer in a player's seat during a match, on their turn or not, even in a full room. It's named as by `bot`, has their place, score, targets and remaining turns, and is then a computer like any other. If it was their turn, their clock stops and the computer takes that turn. Another person's clock runs on.
 - The room, with the one who goes, reads "ann hands the seat to hard-1." and "ann leaves temple." Those who stay then get their screens. The one who goes stays connected, is told no more of the match and can't take the seat back.
+- The last person's `handover` is accepted, but seats no computer. They read just "No other person is here, so the match ends." and "ann leaves temple."
 - `handover` is refused, in this order, for a level other than easy or hard, outside a room, and when no match is on.
 - When a room's last person goes, in any way, even by `handover`, its match ends with no further move, its computers go and it closes. Otherwise computers stay for the next match, which a person has to start.
 - A mistyped command gets advice, and a line of over 256 bytes is skipped, with that guest's messages held until it ends. Before a name is given, such a line or a minute's silence ends the connection.

@@ -48,7 +48,7 @@ If your time runs out, you miss that turn. It counts as one of your 15, and noth
 
 Anyone in a room can seat a computer, which takes one of its four seats and is named easy-1, easy-2, hard-1 and so on. It plays by the same rules as you, sees only its own targets, and moves within a second. It always takes the most points that it can get on a move. When it can get none, an easy one moves at random, and a hard one works toward its words, if it has any. Computers stay for the next match, and go when the room's last person does.
 
-If you have to go during a match, type `handover`, on your turn or not. You leave the room and stay connected, and a computer gets your place in the order, your score, your targets and your remaining turns. From then on it's a computer like any other, and you can't take the seat back. If you were the room's last person, the match ends and the room closes, since computers never play by themselves. No other way of going seats a computer.
+If you have to go during a match, type `handover`, on your turn or not. You leave the room and stay connected, and a computer gets your place in the order, your score, your targets and your remaining turns. From then on it's a computer like any other, and you can't take the seat back. If you were the room's last person, you're told that the match ends, and the room closes, since computers never play by themselves. No other way of going seats a computer.
 
 NOTES.md has the finer rules, and REVIEWS.md has what reviewers found.
 
@@ -94,8 +94,9 @@ The proofs are about one match and its room. The server around them is only test
 **Handing over**
 - A room agrees to a handover exactly when a match is on, and is unchanged if it refuses. Refusing an unknown level, or a guest who's in no room, is only tested.
 - If another person stays, the match goes on, and all that changes in it is the name on that player's seat. The floor, the bag, the deck, every score and hand, the round and the seat that moves next stay as they were. The new name is a computer's, has the level that was asked for, and wasn't in use in that room.
+- The room names a successor exactly when another person stays, and that computer then has a seat.
 - If it was that player's turn, their clock stops. Another person's runs on.
-- The one who goes is no longer a member, and the room writes a screen for just those who stay. The two lines that announce it are only tested.
+- The one who goes is no longer a member, and the room writes a screen for just those who stay. The two lines that announce it, or that tell the last person that the match ends, are only tested.
 
 ## What's checked at run time
 That a guest who leaves a room, hands over, looks, tries a move or asks for a hint is one of its members, that one who joins is a person and isn't, that a room where a computer is seated isn't empty, and that the word list is long enough.

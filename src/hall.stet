@@ -205,13 +205,16 @@ fn Hall.leave(edit self, edit tx: Tx, name: Str, room_name: Str) {
 fn Hall.hand_over(edit self, edit tx: Tx, name: Str, level: Level) {
   room_name = @room_of(name)
   var room = copy @rooms.at(room_name)
-  handover = room.hand_over(name, level)
+  (news, screens): (Text, List<Message>) = match room.hand_over(name, level) {
+    some(handover) => ("{name} hands the seat to {handover.successor}.", handover.screens)
+    none => ("No other person is here, so the match ends.", [])
+  }
 
   // The room is told as it was, so that the one who goes reads this too.
-  @tell_room(edit tx, room_name, "{name} hands the seat to {handover.successor}.")
+  @tell_room(edit tx, room_name, news)
   @announce_leaving(edit tx, name, room_name)
   @rooms.put(room_name, room)
-  @finish_leaving(edit tx, name, room_name, handover.screens)
+  @finish_leaving(edit tx, name, room_name, screens)
 }
 
 // The room has let this guest go, and `screens` are for those who stay.

@@ -726,7 +726,7 @@ test "no computer moves once the last person has handed over" {
   hall.type_line("ann", "handover hard")
   hall.play_choice(edit tx, "temple", choice)
   expect hall.rooms.is_empty() and not hall.let_computer_move()
-  expect hall.hear("ann") == "ann hands the seat to hard-2.\nann leaves temple.\n"
+  expect hall.hear("ann") == "No other person is here, so the match ends.\nann leaves temple.\n"
 }
 
 // Plays four rounds, after which ann has 6 points and only CAT, bob has none and only OIL, and cy,

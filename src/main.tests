@@ -898,7 +898,7 @@ test "a handover by the last person closes the room" with scenarios {
     _ = start_match("temple", ["ann", "bob"])
     _ = send(first, "handover\n")
     _ = receive(last)
-    expect send(last, "handover\n") == handover_lines(last, "easy-2")
+    expect send(last, "handover\n") == closing_lines(last)
     expect send(last, "join\n")
       == "{last} joins temple. Here: {last}. Waiting for players.\n{bot_advice}"
     expect listen(last, 10s).text == "" and receive(first) == ""
@@ -911,7 +911,9 @@ test "players who hand over at once get a computer each, unless nobody stays" wi
   with_server(() => {
     _ = start_match("temple", names)
     replies = simulate(only: [], () => tasks.map(going, name => send(name, "handover\n")))
-    for number in 1..=going.size {
+    expect going.count(name => replies.any(reply => reply.ends_with(closing_lines(name))))
+      == Int(going.has("di"))
+    for number in 1..=3 {
       expect going.count(
         name => replies.any(reply => reply.ends_with(handover_lines(name, "easy-{number}")))
       ) == 1

@@ -153,31 +153,33 @@ pub fn Room.leave(edit self, name: Str, now: MonotonicTime) -> List<Message> {
 // The computer that takes a seat, and what those who stay are shown of their match.
 pub data Handover { successor: Text, screens: List<Message> }
 
-// Puts a computer in this member's seat. If no person is left, the computers and the match go too.
-pub fn Room.hand_over(edit self, name: Str, level: Level) -> Handover fails Mistake {
+// Puts a computer in this member's seat. Returns none if no other person is here, and then the
+// computers and the match go instead.
+pub fn Room.hand_over(edit self, name: Str, level: Level) -> Handover? fails Mistake {
   require @members.has(name)
   spec stays_open = any each in (old @members) { each != name and is_person(each) }
   claim succeeds == (old @game is not none)
   claim never panics
   claim if fails { identical(self, old self) }
-  claim if succeeds {
-    computer.level_of(result.successor) == level and not (old @members).has(result.successor)
+  claim if succeeds { (result is not none) == stays_open }
+  claim if succeeds and result is some(handover) {
+    computer.level_of(handover.successor) == level and not (old @members).has(handover.successor)
   }
 
-  claim if succeeds and stays_open and old @game is some(before) {
+  claim if succeeds and result is some(handover) and old @game is some(before) {
     @game is some(after)
-      and after == before.handed_over(name, result.successor)
-      and are_screens(result.screens, after)
+      and after == before.handed_over(name, handover.successor)
+      and are_screens(handover.screens, after)
       and @turn_began == if before.mover() == name { none } else { old @turn_began }
   }
 
-  // The computer that's named does have a seat, in a match that goes on.
-  claim if succeeds { @members.has(result.successor) and @game is not none }
   claim if succeeds and not stays_open { @members.is_empty() and @game is none }
 
-  // The one who goes has no seat any more, and isn't shown the match.
-  claim if succeeds {
-    not @members.has(name) and is_for_each(result.screens, @members)
+  // The computer that's named has a seat. The one who goes has none, and isn't shown the match.
+  claim if succeeds and result is some(handover) {
+    @members.has(handover.successor)
+      and not @members.has(name)
+      and is_for_each(handover.screens, @members)
   }
 
   successor = computer.new_name(level, @members)
@@ -185,7 +187,7 @@ pub fn Room.hand_over(edit self, name: Str, level: Level) -> Handover fails Mist
   members = @members.map(each => if each == name { successor } else { each })
   if not members.any(each => is_person(each)) {
     self = Room {}
-    return Handover { successor, screens: [] }
+    return none
   }
 
   messages = screens(members, current)

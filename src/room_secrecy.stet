@@ -38,7 +38,7 @@ fn outcome(before: Room, name: Str, request: Request) -> Outcome fails nothing {
       []
     }
     :leave(now) => after.leave(name, now)
-    :hand_over(level) => after.hand_over(name, level).screens
+    :hand_over(level) => after.hand_over(name, level)?.screens else []
     :start(setup, now) => after.start(setup, now)
     :play(move, now) => after.play(name, move, now)
     :play_choice(choice, now) => after.play_choice(choice, now)
