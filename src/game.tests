@@ -227,6 +227,31 @@ test "players who tie share the win" {
 const word_file: [u8] = embed "../words.txt"
 const word_list = WordList.parse(word_file)
 
+const six_letter_words = """
+  ANSWER BASKET CANDLE DINNER EASTER FOREST GARDEN HAMMER INSECT LETTER
+  MASTER NATURE ORANGE PILLAR REASON SILVER TEMPLE STREAM WINTER LISTEN
+  """
+
+test "first hands have words of 6 letters only if the list has no shorter ones" {
+  set_time_limit(120s)
+  (longest_kept, sizes) = each((4, [3, 3, 4, 4]), (3, [3, 3, 3, 3]), (0, [6, 6, 6, 6]))
+  kept = word_file.utf8_lossy().words().filter(word => word.size <= longest_kept).join("\n")
+  list = WordList.parse("{kept}\n{six_letter_words.words().list().join("\n")}")
+  var rng = random.new(1)
+  for _ in 0..200 {
+    for player in Game(names[..2], Setup.random(list, edit rng)).players {
+      expect player.targets.map(word => word.size) == sizes
+    }
+  }
+}
+
+test "a replacement has 6 letters only if no shorter word can be dealt" {
+  (deck, dealt) = each(("STREAM ARM", "ARM"), ("STREAM ZOO", "STREAM"))
+  var game = game_with("STAR", "ADEEGMORST", ["STARE", "DOG"], deck)
+  _ = game.play("ann", dropping('E', "g1", :left))
+  expect game.view("ann").targets == [dealt]
+}
+
 fn Game.tiles(self) -> List<u8> { (@bag + @floor.letters()).map(letter => u8(letter)).sorted() }
 
 // Every row and column as text, so that a plain search finds the words.
