@@ -31,10 +31,16 @@ pub spec fn is_dealable(word: Str, bag: [Letter], floor: Floor) -> Bool {
   is_supplied(word, bag, floor) and not is_on(floor, word)
 }
 
+// The word has 3 to 5 letters, or the deck has none such that could be dealt instead.
+pub spec fn is_short_if_possible(word: Str, deck: [Word], bag: [Letter], floor: Floor) -> Bool {
+  word.size <= 5 or every other in deck { other.size > 5 or not is_dealable(other, bag, floor) }
+}
+
 // Takes the first of the deck's words that's nearest to `size` letters, among the dealable ones.
 pub fn draw(edit deck: List<Word>, size: Int, bag: [Letter], floor: Floor) -> Word? {
   claim if result is some(word) { (old deck).has(word) and is_dealable(word, bag, floor) }
   claim (result is none) == every word in old deck { not is_dealable(word, bag, floor) }
+  claim if result is some(word) { is_short_if_possible(word, old deck, bag, floor) }
   claim if result is some(drawn) {
     every word in old deck {
       if is_dealable(word, bag, floor) { (drawn.size - size).abs() <= (word.size - size).abs() }

@@ -1,7 +1,7 @@
 // One match: its players, their secret targets, and what each of them may see.
 part game_secrecy
 
-import ./dealing { is_dealable, is_supplied, supply }
+import ./dealing { is_dealable, is_short_if_possible, is_supplied, supply }
 import ./floor { Floor, side }
 import ./lane { Letter, has_slid }
 import ./move { Move, Refusal, is_legal }
@@ -71,6 +71,12 @@ pub fn Game.new(names: [Text], take setup: Setup) -> Game {
       and not player.has_missed
       and is_filled(player.targets, hand_sizes.size, result.deck, result.bag, result.floor)
       and every word in player.targets { setup.deck.has(word) and not is_on(result.floor, word) }
+  }
+
+  claim every player in result.players {
+    every word in player.targets {
+      is_short_if_possible(word, result.deck, result.bag, result.floor)
+    }
   }
 
   Setup { floor, bag, deck: shuffled } = take setup
@@ -190,6 +196,10 @@ fn renewed(
       or ((old deck).has(word) and not is_on(floor, word))
   }
 
+  claim every word in result {
+    targets.has(word) or is_short_if_possible(word, deck, bag, floor)
+  }
+
   claim is_filled(result, targets.size, deck, bag, floor)
   claim every word in deck { (old deck).has(word) }
   claim every word: Word {
@@ -305,6 +315,16 @@ pub fn Game.played(self, name: Str, move: Move) -> Turn fails Refusal {
     every seat, player in @players {
       every word in result.after.players[seat].targets {
         player.targets.has(word) or (@deck.has(word) and not is_on(result.after.floor, word))
+      }
+    }
+  }
+
+  // Nobody is dealt a long word while the deck keeps a short one that could have been dealt.
+  claim if succeeds {
+    every seat, player in @players {
+      every word in result.after.players[seat].targets {
+        player.targets.has(word)
+          or is_short_if_possible(word, result.after.deck, result.after.bag, result.after.floor)
       }
     }
   }
