@@ -21,11 +21,12 @@ None.
 15. A refused handover changes nothing.
 16. A match never ends for lack of targets while any player has one.
 17. Nothing tells me that another player has no targets, until nobody has one.
+18. I'm never dealt a word of 6 or 7 letters while one of 3 to 5 could be dealt.
 
 ## Other rules
 - The floor is 7 by 7. It starts with 5 pillars, none on an edge, and 10 loose tiles, none side by side.
 - A match's tiles are the letters of 20 words picked from the list. Its targets come from a deck of up to 60 words of each length.
-- A first hand has words of 3, 3, 4 and 5 letters, and a replacement is as long as the word it replaces. Where the deck has no such word, the nearest length is dealt.
+- A first hand has words of 3, 3, 4 and 5 letters, and a replacement is as long as the word it replaces. Where the deck has no such word, the nearest length is dealt, and of two that are as near, the first in the deck. But words of 3 to 5 letters always come before those of 6 or 7, even to replace a long word.
 - No word is dealt twice in a match, or while it already reads on the floor.
 - A target that the tiles can no longer spell is replaced, and only its holder is told. If nothing can be dealt, the hand shrinks for the rest of the match.
 - There's no limit on wedges. A wedged tile counts in words, and stays until one claims it.

@@ -8,7 +8,7 @@ A word game for two to four players, served over TCP to any line-by-line client.
 
 The word list has one word on each line, in either case. It needs at least 16 different words of 3 to 7 letters, A to Z, and other lines are skipped. words.txt has about 300.
 
-Give at least 60 words each of 3, 4 and 5 letters. A short list keeps few secrets, since players can guess each other's targets, and players can run out of them. A lopsided list makes hands uneven: a length that's scarce goes to the earlier seats, and the others get whatever is nearest. Words of 6 and 7 letters are dealt only when shorter ones run out, and hardly ever score.
+Give at least 60 words each of 3, 4 and 5 letters. A short list keeps few secrets, since players can guess each other's targets, and players can run out of them. A lopsided list makes hands uneven: a length that's scarce goes to the earlier seats, and the others get whatever is nearest. Words of 6 and 7 letters hardly ever score, so one is dealt only when no word of 3 to 5 letters can be.
 
 There are no passwords, and nothing limits joining and leaving. The server is meant for people who trust each other.
 
@@ -63,7 +63,8 @@ The proofs are about one match and its room. The server around them is only test
 **Targets**
 - Nobody ever holds a target that the tiles in the bag and on the floor can't spell.
 - A target leaves its hand exactly when it scores or can't be spelled any more. A hand has four places and never grows. It starts short, or loses a place, only if the deck has nothing that could be dealt at that moment.
-- No word is dealt twice in a match, or while it reads on the floor. The length of each new target is only tested.
+- No word is dealt twice in a match, or while it reads on the floor.
+- Nobody is dealt a word of 6 or 7 letters while the deck keeps one of 3 to 5 that could be dealt. Beyond that, the length of each new target is only tested.
 - What a room writes for you gives away nothing of the deck or of other players' targets, except which words score, which words you're dealt, and whether nobody has a target left. So it doesn't tell you that another player has none while anyone has one. That covers its screens, reports, refusals and result, and `look`, `try` and `hint`. It leaves out what you might guess from the opening floor and bag, from the moves that people and computers choose, or from timing.
 
 **Turns**

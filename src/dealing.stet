@@ -4,6 +4,8 @@ import ./lane { Letter }
 import ./reading { is_on }
 import ./word { Word }
 
+const max_short_size = 5  // A longer word hardly ever scores.
+
 // How many of the tiles that are still in the match have this letter.
 pub spec fn supply(letter: u8, bag: [Letter], floor: Floor) -> Int {
   bag.count(each => each == letter) + floor.tile_count(letter)
@@ -36,14 +38,17 @@ pub spec fn is_short_if_possible(word: Str, deck: [Word], bag: [Letter], floor: 
   word.size <= 5 or every other in deck { other.size > 5 or not is_dealable(other, bag, floor) }
 }
 
-// Takes the first of the deck's words that's nearest to `size` letters, among the dealable ones.
+// Takes the first of the deck's dealable words that's nearest to `size` letters, but a long one
+// only if there's no short one.
 pub fn draw(edit deck: List<Word>, size: Int, bag: [Letter], floor: Floor) -> Word? {
   claim if result is some(word) { (old deck).has(word) and is_dealable(word, bag, floor) }
   claim (result is none) == every word in old deck { not is_dealable(word, bag, floor) }
   claim if result is some(word) { is_short_if_possible(word, old deck, bag, floor) }
   claim if result is some(drawn) {
     every word in old deck {
-      if is_dealable(word, bag, floor) { (drawn.size - size).abs() <= (word.size - size).abs() }
+      if is_dealable(word, bag, floor) and (word.size <= 5) == (drawn.size <= 5) {
+        (drawn.size - size).abs() <= (word.size - size).abs()
+      }
     }
   }
 
@@ -51,7 +56,7 @@ pub fn draw(edit deck: List<Word>, size: Int, bag: [Letter], floor: Floor) -> Wo
   claim every word: Word { deck.has(word) == ((old deck).has(word) and result != word) }
 
   dealable = deck.filter(word => can_spell(word, bag, floor) and not reading.reads(floor, word))
-  drawn = try dealable.min_by(word => (word.size - size).abs())
+  drawn = try dealable.min_by(word => (word.size > max_short_size, (word.size - size).abs()))
   deck.retain(word => word != drawn)
   drawn
 }

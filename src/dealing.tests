@@ -12,3 +12,15 @@ test "the deck gives the nearest size that can be spelled and isn't on the floor
   expect drawn == ["ACT", "SAT", "CATS", "nothing"]
   expect deck == ["ZOO", "CAT"]
 }
+
+test "short words go before long ones, then the nearest size, and then the first in the deck" {
+  (size, order) = each(
+    (3, "SEA ARM STARE STREAM MASTER MASTERS"),
+    (4, "STARE SEA ARM STREAM MASTER MASTERS"),
+    (6, "STARE SEA ARM STREAM MASTER MASTERS"),
+    (7, "STARE SEA ARM MASTERS STREAM MASTER"),
+  )
+  var deck: List<Word> = ["MASTERS", "STREAM", "STARE", "ZOO", "MASTER", "SEA", "ARM"]
+  drawn = List.filled_by(6, _ => draw(edit deck, size, letters("AEMRSST"), sketch("")) else "none")
+  expect drawn.join(" ") == order
+}

@@ -82,6 +82,10 @@ pub fn Game.new(names: [Text], take setup: Setup) -> Game {
   Setup { floor, bag, deck: shuffled } = take setup
   var deck = shuffled, players = names.map(name => Player { name })
   for dealt, size in hand_sizes {
+    invariant every player in players {
+      every word in player.targets { is_short_if_possible(word, deck, bag, floor) }
+    }
+
     invariant every word: Word { copies(word, players, deck) <= 1 }
     invariant every word in deck { (old setup).deck.has(word) }
     invariant every player in players {
