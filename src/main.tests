@@ -758,6 +758,24 @@ test "hints are only for a person whose rivals are all computers" with scenarios
   })
 }
 
+test "a hint can be pasted with its full stop" with scenarios {
+  with_server(() => {
+    gather("temple", ["ann"])
+    _ = send("ann", "bot\nstart\n")
+    hint = send("ann", "hint\n")
+    tried = send("ann", hint)
+    expect tried.ends_with("Nothing has moved.\n") and tried == send("ann", hint.replace(".", ""))
+    expect movers_in(send("ann", hint.trim_prefix("Try "))) == ["ann", "easy-1"]
+
+    for line in ["wedge a1 up..\n", "wedge a1 .\n"] {
+      expect send("ann", line) == "Tilt left, right, up or down.\n"
+    }
+
+    expect send("ann", "try wedge a1 u.\n") == send("ann", "try wedge a1 up\n")
+    expect send("ann", "look.\n") == "I don't know that command. Type help for the list.\n"
+  })
+}
+
 test "help explains computers and hints" with scenarios {
   with_server(() => {
     arrive("ann")
