@@ -22,6 +22,28 @@ test "a bad move gets advice on the part that's wrong" {
   }
 }
 
+test "a full stop is ignored directly after a move's direction, and nowhere else" {
+  line = each(
+    "drop e a7 left",
+    "wedge g1 d",
+    "try drop e a7 r",
+    "try wedge g1 up",
+    "look",
+    "join crypt",
+    "bot hard",
+    "handover easy",
+  )
+  order = parse(line)
+  at = each(0..=line.size)
+  stop = each(".", "..", " .")
+  typed = "{line[..at]}{stop}{line[at..]}"
+  if order is some(:play(_) | :preview(_)) and typed == "{line}." {
+    expect parse(typed) == order
+  } else {
+    expect parse(typed) fails Mistake { .. }
+  }
+}
+
 test "any bytes are a command, a blank or a mistake" (
   tile: List<u8>,
   place: List<u8>,

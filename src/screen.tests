@@ -94,5 +94,8 @@ expect draw_hint(Move { action: :drop('E'), square: square("c3"), direction: :le
   == "Try drop E c3 left."
 
 test "a hint can be typed back as the move that it's for" (move: Move) {
-  expect command.parse(draw_hint(move).trim_prefix("Try ").trim_suffix(".")) == :play(move)
+  for hint in [draw_hint(move), draw_hint(move).trim_suffix(".")] {
+    expect command.parse(hint) == :preview(move)
+    expect command.parse(hint.trim_prefix("Try ")) == :play(move)
+  }
 }
