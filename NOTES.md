@@ -51,6 +51,7 @@ None.
 - The last person's `handover` is accepted, but seats no computer. They read just "No other person is here, so the match ends." and "ann leaves temple."
 - `handover` is refused, in this order, for a level other than easy or hard, outside a room, and when no match is on.
 - When a room's last person goes, in any way, even by `handover`, its match ends with no further move, its computers go and it closes. Otherwise computers stay for the next match, which a person has to start.
+- One full stop directly after a move's direction is ignored, in `drop`, `wedge` and `try`, so a hint can be pasted. It's ignored nowhere else.
 - A mistyped command gets advice, and a line of over 256 bytes is skipped, with that guest's messages held until it ends. Before a name is given, such a line or a minute's silence ends the connection.
 - A guest with more than 64 KB waiting to be sent is disconnected.
 

@@ -81,10 +81,11 @@ fn parse_move(words: [Str]) -> Move {
     else => fail Mistake { advice: "A move looks like drop E c3 left, or wedge c3 up." }
   }
 
+  way = tilt.trim_suffix(".")  // A hint ends with a full stop, and may be pasted with it.
   Move {
     action,
     square: parse_square(square) else fail Mistake { advice: "Squares go from a1 to g7." },
-    direction: Direction.all.first_where(each => tilt == each.name or tilt == each.name[..1])
+    direction: Direction.all.first_where(each => way == each.name or way == each.name[..1])
       else fail Mistake { advice: "Tilt left, right, up or down." },
   }
 }

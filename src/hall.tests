@@ -827,7 +827,7 @@ test "a player with no targets gets a hint that they can play" {
   expect hall.let_computer_move()
   _ = hall.hear("ann")
   hall.type_line("ann", "hint")
-  hall.type_line("ann", hall.hear("ann").trim_prefix("Try ").trim_suffix(".\n"))
+  hall.type_line("ann", hall.hear("ann").trim_prefix("Try "))
   expect hall.hear("ann").ends_with("Your targets: none\nWaiting for easy-1.\n")
 }
 

@@ -45,7 +45,7 @@ async def follow_hints(name, match_count):
         assert ("Waiting for easy-1." in heard) == (number % 2 == 1), heard
         while "Your turn" in heard:
             writer.write(b"hint\n")
-            move = re.fullmatch(r"Try (.*)\.\n", (await reader.readline()).decode())[1]
+            move = re.fullmatch(r"Try (.*\.)\n", (await reader.readline()).decode())[1]
             writer.write(f"{move}\n".encode())
             reply = await reader.readline()
             assert reply == b"\n", f"{move} was refused: {reply}"
