@@ -63,7 +63,11 @@ None.
 - A target is never shown, but players may work it out from what's public. Nobody else holds your words, or one that reads after a tilt and doesn't score, and on a short list the open bag hints at the targets.
 - Leaving or hanging up gives up the match and the score. There's no rejoining, and a restart loses every match.
 - Joining and leaving aren't limited. Each is announced, so a stranger can flood a waiting room.
-- Any list of 16 usable words is accepted. Words of 6 and 7 letters are dealt only when shorter ones run out, and a length that's scarce goes to the earlier seats.
+- Any list of 16 usable words is accepted. A length that's scarce goes to the earlier seats.
 - The first of those who finish a match goes last in the room's next, even if the player who went first has left.
 - A guest who's partway through an overlong line has their messages held until it ends, even the one that says their time ran out.
 - The 50 ms allowance on a turn stays, and so does losing your score by a second miss in round 15.
+- A wedge may leave a target that can't score, and it isn't replaced.
+- A move that arrives after its time ran out is played if it's that player's turn again.
+- A full floor ends a match, even partway through a round.
+- `quit` and `help` are allowed as names, and the number of rooms isn't limited.

@@ -31,7 +31,9 @@ You hold four secret targets. Every target that reads across or down after a til
 
 If there's no word left to deal you, your hand shrinks. With no targets at all you still take your turns and can win, and nobody else is told.
 
-If your time runs out, you miss that turn. It counts as one of your 15, and nothing is dropped, tilted, scored or dealt. Miss two of your turns in a row, and you're put out of the room, as if you had typed `leave`.
+A wedge can leave you a target that can never score, such as TIN when the only T is wedged on g6. It isn't replaced, since the tiles still have its letters.
+
+If your time runs out, you miss that turn. It counts as one of your 15, and nothing is dropped, tilted, scored or dealt. Miss two of your turns in a row, and you're put out of the room, as if you had typed `leave`. A move that arrives after your time ran out is played if it's your turn again, on a floor that may have changed. Against computers, that can be within a second.
 
 | Type | To |
 |-|-|

@@ -57,6 +57,7 @@ Each of these slips, planted in a copy, passed every proof. The tests caught eac
 - Announcing a handover, and keeping the room as it was.
 
 ### For the owner to decide
+The owner has since had the first three changed, and settled the rest as they were (NOTES.md).
 1. **Four good players often have their match cut short, even with words.txt.** With a person following hints against three hard computers, 71 of 300 matches ended with "A player has run out of targets", as early as round 11. In one, TEA took the last E, the person lost three targets at once, and the match was over. NOTES.md allows that ending, but README.md's advice to hosts blames only a short list. It ended 1 of 200 matches with three players, and none of 200 with two. Four players could get more tiles, or the others could play on.
 2. **The last person's `handover` says what doesn't happen.** ann, bob and easy-1 start, and ann and then bob hand over. bob reads "bob hands the seat to easy-3.", but the room closes with no result, and he isn't told so. This is the open question in NOTES.md. It could be refused, or say that the match has ended.
 3. **Words of 6 letters can be dealt while shorter ones are left.** Take words.txt, and put 20 words of 6 letters in place of those of 5. Then 101 of 200 first hands had one, as in PEN, PAN, SEED and DINNER. That follows NOTES.md's rule of the nearest length, where 4 and 6 tie. But README.md and NOTES.md also say that such words are dealt "only when shorter ones run out", which holds only if it means those of 5 letters. A tie could go to the shorter word.
@@ -77,6 +78,7 @@ No bug was found.
 - Telnet's opening bytes, IPv6, a port in use, and a word list that's a folder, a binary or missing.
 
 ### For the owner to decide
+The owner has since had `help` tell of the early endings and a hint's full stop ignored, and settled the rest as they were (NOTES.md).
 1. **A wedge can leave a target that can never score, and it isn't replaced.** In one match ann held TIN, and the only T left was wedged on g6, where no word of 3 letters can begin. Her screen listed it like any other. Following hints with words.txt, she held such a target in 49 of 400 matches against three hard computers, and in 6 of 400 against one. That fits the settled rule that the supply is the bag plus the floor. A wedged tile could count only where the word fits around it.
 2. **With three or four weaker players, the floor often fills, and some get a turn fewer.** A person who dropped tiles at random against three easy computers had 122 of 200 matches end with "The floor is full", as early as round 10, and 92 of those partway through a round. It was 33 of 200 against two, and 7 of 200 for a person following hints against three. NOTES.md allows that ending, but `help` and README.md's "Playing" speak only of 15 rounds. They could mention it, or players could go on by wedging.
 3. **Against computers, a move that's just too late is played as the next turn's.** With a limit of 2 s, ann sent `drop C f3 right` after 2.4 s. She had missed round 1 and hard-1 had already tilted the floor, so it became her move in round 2, on a floor that it wasn't meant for. That follows NOTES.md, but the slip costs her two turns. A move that comes right after a miss could be refused.
