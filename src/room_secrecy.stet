@@ -320,6 +320,5 @@ proof fn news_agrees(a: Game, b: Game, viewer: Str, mover: Str, move: Move, x: T
   }
 
   game.targets_are_secret(a, b, viewer)
-  game.targets_are_secret(x.after, y.after, viewer)
   screens_agree(x.after, y.after, viewer)
 }
