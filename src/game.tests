@@ -2,6 +2,7 @@ import random
 import ./bot
 import ./screen
 import ./word { WordList }
+import ./sample { sample_file, sample_list }
 import ./sketch { letters, sketch, square }
 
 test "players are dealt in turn, and only words that the tiles can spell" {
@@ -224,9 +225,6 @@ test "players who tie share the win" {
   expect winners(standings) == ["ann", "cy"]
 }
 
-const word_file: [u8] = embed "../words.txt"
-const word_list = WordList.parse(word_file)
-
 const six_letter_words = """
   ANSWER BASKET CANDLE DINNER EASTER FOREST GARDEN HAMMER INSECT LETTER
   MASTER NATURE ORANGE PILLAR REASON SILVER TEMPLE STREAM WINTER LISTEN
@@ -235,7 +233,7 @@ const six_letter_words = """
 test "first hands have words of 6 letters only if the list has no shorter ones" {
   set_time_limit(120s)
   (longest_kept, sizes) = each((4, [3, 3, 4, 4]), (3, [3, 3, 3, 3]), (0, [6, 6, 6, 6]))
-  kept = word_file.utf8_lossy().words().filter(word => word.size <= longest_kept).join("\n")
+  kept = sample_file.utf8_lossy().words().filter(word => word.size <= longest_kept).join("\n")
   list = WordList.parse("{kept}\n{six_letter_words.words().list().join("\n")}")
   var rng = random.new(1)
   for _ in 0..200 {
@@ -271,7 +269,7 @@ test "whole matches keep their tiles, and score just the targets that read" {
   count = each(2..=4)
   var rng = random.new(count), claims = 0
   for _ in 0..3 {
-    var game = Game(names[..count], Setup.random(word_list, edit rng))
+    var game = Game(names[..count], Setup.random(sample_list, edit rng))
     expect game.players.all(player => player.targets.map(word => word.size) == [3, 3, 4, 5])
     while game.ending() is none {
       before = copy game

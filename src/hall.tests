@@ -1,17 +1,15 @@
 import ./bot
 import ./onlooker { read_view, words_in }
+import ./sample { sample_list }
 import ./sketch { letters, sketch }
 import ./move { Move }
-
-const word_file: [u8] = embed "../words.txt"
-const word_list = WordList.parse(word_file)
 
 fn Hall.hear(edit self, name: Str) -> Text { @take_outbox(name).text }
 
 fn Hall.type_line(edit self, name: Str, line: Str) {
   var tx = Tx.for_test()
   order = command.parse(line) else panic("the line is blank")
-  if @obey(edit tx, name, order, word_list) is some(position) {
+  if @obey(edit tx, name, order, sample_list) is some(position) {
     expect @give_hint(edit tx, name, position.choose())
   }
 }
@@ -97,7 +95,7 @@ test "a second miss in a row goes just as leaving would have, after the line abo
   names = crowd[..each(2..=4)]
   var hall = Hall {}, tx = Tx.for_test(), rng = random.new(1)
   for name in names { hall.enter(name, "temple") }
-  hall.start(edit tx, "ann", Setup.random(word_list, edit rng))
+  hall.start(edit tx, "ann", Setup.random(sample_list, edit rng))
   for name in names { _ = hall.hear(name) }
 
   // The same seat misses two rounds running, which may be the last two.
@@ -453,7 +451,7 @@ fn dealing_of(rows: Str, bag: Str, hands: [Str], spare: Str = "") -> Setup {
 
 fn seeded_setup(seed: Int) -> Setup {
   var rng = random.new(seed)
-  Setup.random(word_list, edit rng)
+  Setup.random(sample_list, edit rng)
 }
 
 fn Hall.think(edit self) -> Choice {

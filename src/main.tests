@@ -6,6 +6,7 @@ import server/scenarios {
 }
 import ./game
 import ./onlooker
+import ./sample { sample_file }
 
 const welcome = "Welcome to the Tilting Letter Floor. What's your name?\n"
 
@@ -22,8 +23,6 @@ fn with_server(scenario: fn()) {
   scenarios.run(main, settings: arguments, files: [("words.txt", shortest_list)], scenario)
 }
 
-const sample_list: [u8] = embed "../words.txt"
-
 fn with_turn_seconds(seconds: Int, scenario: fn()) {
   number = "{seconds}"
   settings = arguments + ["--turn-seconds", number[..]]
@@ -32,7 +31,7 @@ fn with_turn_seconds(seconds: Int, scenario: fn()) {
 
 fn with_sample_list(scenario: fn()) {
   settings = arguments + ["--turn-seconds", "2"]
-  scenarios.run(main, settings: settings, files: [("words.txt", sample_list)], scenario)
+  scenarios.run(main, settings: settings, files: [("words.txt", sample_file)], scenario)
 }
 
 // Sends text on the named connection, which stays open, and returns what arrives within a second.

@@ -1,11 +1,9 @@
 import ./reading
-
-const word_file: [u8] = embed "../words.txt"
-const words = WordList.parse(word_file)
+import ./sample { sample_list }
 
 test "a new floor has pillars and tiles, but no word" (seed: u32) {
   var rng = random.new(seed)
-  Setup { floor, bag, deck } = Setup.random(words, edit rng)
+  Setup { floor, bag, deck } = Setup.random(sample_list, edit rng)
   expect floor.rows.sum(cells => cells.count(cell => cell is :pillar)) == 5
   expect floor.letters().size == 10
   for row, cells in floor.rows {
@@ -36,6 +34,6 @@ test "the tiles of a short list can spell all of it, whatever its words' size" {
 // The bag is open, so it mustn't show which words will be dealt.
 test "the first targets aren't the words that the tiles were made from" (seed: u32) {
   var rng = random.new(seed)
-  setup = Setup.random(words, edit rng)
+  setup = Setup.random(sample_list, edit rng)
   expect make_tiles(setup.deck).sorted() != (setup.bag + setup.floor.letters()).sorted()
 }

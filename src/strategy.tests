@@ -2,8 +2,8 @@ import ./bot
 import ./game { Game, Standing }
 import ./onlooker { words_in }
 import ./setup { Setup }
+import ./sample { sample_list }
 import ./sketch { letters, sketch, square }
-import ./word { WordList }
 
 fn view_of(rows: Str, bag: Str, targets: Str) -> View {
   View {
@@ -50,9 +50,6 @@ test "hard builds toward a word that it can't score yet, and then scores it" {
   expect gain(move, view) == 0 and gain(Position(:hard, next).choose().move, next) == 3
 }
 
-const word_file: [u8] = embed "../words.txt"
-const word_list = WordList.parse(word_file)
-
 // Plays the move for real, and returns the points that its player got, unless it's refused.
 fn points_from(current: Game, move: Move) -> Int? {
   turn = current.played(current.mover(), move) catch _ { return none }
@@ -74,7 +71,7 @@ test "no move that the match accepts scores more than a computer's" {
   level = each(Level.all)
   var rng = random.new(1), scored = 0
   for _ in 0..3 {
-    var current = Game(["ann", "bob"], Setup.random(word_list, edit rng))
+    var current = Game(["ann", "bob"], Setup.random(sample_list, edit rng))
     while current.ending() is none {
       view = current.view(current.mover())
       if view.round % 3 == 0 {
@@ -96,7 +93,7 @@ test "hard beats easy in two matches out of three, and averages 12 points" {
   var rng = random.new(1), wins = 0, total = 0
   for number in 0..match_count {
     names: List<Text> = if number % 2 == 0 { ["hard", "easy"] } else { ["easy", "hard"] }
-    var current = Game(names, Setup.random(word_list, edit rng))
+    var current = Game(names, Setup.random(sample_list, edit rng))
     while current.ending() is none {
       name = current.mover()
       level = Level.from_name(name) else panic("each player is named for a level")
