@@ -1,9 +1,9 @@
 import random
-import ./bot
 import ./screen
 import ./word { WordList }
 import ./sample { sample_file, sample_list }
 import ./sketch { letters, sketch, square }
+import ./test_player
 
 test "players are dealt in turn, and only words that the tiles can spell" {
   deck: List<Word> = ["ZOO", "CAT", "STARE", "RAT", "CART", "SEA", "TOOT", "EAR", "STAR", "REST"]
@@ -274,7 +274,7 @@ test "whole matches keep their tiles, and score just the targets that read" {
     while game.ending() is none {
       before = copy game
       name = names[game.turn]
-      report = game.play(name, bot.choose(game.view(name), edit rng, 100))
+      report = game.play(name, test_player.choose(game.view(name), edit rng, 100))
 
       lines = lines_of(report.tilted)
       for seat, player in before.players {
@@ -326,7 +326,7 @@ test "however a match ends, the reason that its players are given is true" {
       if rng.below(40) == 0 {
         game = game.without(name)
       } else {
-        _ = game.play(name, bot.choose(game.view(name), edit rng, 1))
+        _ = game.play(name, test_player.choose(game.view(name), edit rng, 1))
       }
     }
 

@@ -1,7 +1,7 @@
-import ./bot
 import ./onlooker { read_view, words_in }
 import ./sample { sample_list }
 import ./sketch { letters, sketch }
+import ./test_player
 import ./move { Move }
 
 fn Hall.hear(edit self, name: Str) -> Text { @take_outbox(name).text }
@@ -107,7 +107,7 @@ test "a second miss in a row goes just as leaving would have, after the line abo
       hall.run_out()
     } else {
       seen = hall.rooms.at("temple").look(name)
-      hall.run(name, :play(bot.choose(read_view(seen), edit rng, 1)))
+      hall.run(name, :play(test_player.choose(read_view(seen), edit rng, 1)))
     }
 
     for member in names { _ = hall.hear(member) }
@@ -240,7 +240,7 @@ fn targets_on(seen: Text?) -> List<word.Word> { read_view(seen else return []).t
 fn some_order(seen: Text?, edit rng: random.Rng) -> Command {
   other_orders: List<Command> = [:join("temple"), :join("crypt"), :start, :rooms, :leave]
   view = read_view(seen else return other_orders[rng.below(other_orders.size)])
-  move = bot.choose(view, edit rng, 8)
+  move = test_player.choose(view, edit rng, 8)
   match rng.below(40) {
     0 => other_orders[rng.below(other_orders.size)]
     1..=4 => :preview(move)
@@ -264,7 +264,7 @@ test "a move does just what trying it showed, in any direction" {
   for turn in 0..30 {
     name = crowd[turn % 2]
     _ = hall.hear(name)
-    move = bot.choose(read_view(hall.look(name) else break), edit rng, 2)
+    move = test_player.choose(read_view(hall.look(name) else break), edit rng, 2)
     hall.run(name, :preview(move))
     tried = hall.hear(name)
     hall.run(name, :play(move))

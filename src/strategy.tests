@@ -1,9 +1,9 @@
-import ./bot
 import ./game { Game, Standing }
 import ./onlooker { words_in }
 import ./setup { Setup }
 import ./sample { sample_list }
 import ./sketch { letters, sketch, square }
+import ./test_player
 
 fn view_of(rows: Str, bag: Str, targets: Str) -> View {
   View {
@@ -80,7 +80,7 @@ test "no move that the match accepts scores more than a computer's" {
         scored += most else 0
       }
 
-      current = current.played(current.mover(), bot.choose(view, edit rng, 20)).after
+      current = current.played(current.mover(), test_player.choose(view, edit rng, 20)).after
     }
   }
 

@@ -1,4 +1,5 @@
-// A player for tests, who scores when it can and otherwise builds toward a target.
+// A player for tests, who scores when it can and otherwise builds toward a target. It shares no
+// code with the game's computers, which are in strategy.stet.
 import random
 import ./floor { Direction, Floor, Square, side }
 import ./game { View }
