@@ -2,7 +2,7 @@ import random
 import ./screen
 import ./word { WordList }
 import ./sample { sample_file, sample_list }
-import ./sketch { letters, sketch, square }
+import ./sketch { letters, parse_words, sketch, square }
 import ./test_player
 
 test "players are dealt in turn, and only words that the tiles can spell" {
@@ -18,8 +18,8 @@ const names: List<Text> = ["ann", "bob", "cy", "di"]
 fn game_with(rows: Str, bag: Str, hands: [Str], deck: Str = "") -> Game {
   require min_players <= hands.size <= max_players
   require could_be_dealt(
-    hands.flat_map(hand => words_in(hand)),
-    words_in(deck),
+    hands.flat_map(hand => parse_words(hand)),
+    parse_words(deck),
     letters(bag),
     sketch(rows),
   )
@@ -27,10 +27,10 @@ fn game_with(rows: Str, bag: Str, hands: [Str], deck: Str = "") -> Game {
   Game {
     floor: sketch(rows),
     bag: letters(bag),
-    deck: words_in(deck),
+    deck: parse_words(deck),
     players: List.filled_by(hands.size, seat => Player {
       name: names[seat],
-      targets: words_in(hands[seat]),
+      targets: parse_words(hands[seat]),
     }),
   }
 }
@@ -39,10 +39,6 @@ fn game_with(rows: Str, bag: Str, hands: [Str], deck: Str = "") -> Game {
 fn could_be_dealt(held: [Word], deck: [Word], bag: [Letter], laid: Floor) -> Bool {
   Set.of(held).size == held.size
     and held.all(word => not deck.has(word) and dealing.can_spell(word, bag, laid))
-}
-
-fn words_in(text: Str) -> List<Word> {
-  text.words().map(word => Word.of(word) else panic("not a word"))
 }
 
 fn dropping(letter: Letter, name: Str, direction: floor.Direction) -> Move {
@@ -106,7 +102,12 @@ test "a replacement is as long as the word that it replaces, and takes its place
 }
 
 test "a word that the deck has twice is dealt once, and a hand shrinks if there's no other" {
-  setup = Setup { floor: sketch("CA"), bag: letters("ACDGOTT"), deck: words_in("CAT CAT DOG CAT") }
+  setup = Setup {
+    floor: sketch("CA"),
+    bag: letters("ACDGOTT"),
+    deck: parse_words("CAT CAT DOG CAT"),
+  }
+
   var game = Game(["ann", "bob"], setup)
   expect game.view("ann").targets == ["CAT"] and game.view("bob").targets == ["DOG"]
 
@@ -315,7 +316,7 @@ test "however a match ends, the reason that its players are given is true" {
       floor: sketch("####### ".repeat(rng.below(7))),
       bag: List.filled_by(rng.below(70), _ => Letter(u8('A' + rng.below(2)))),
       deck: rng.sample(
-        words_in("AAA AAB ABA ABB BAA BBB ABAB ABBA AABBA BABAB ABC"),
+        parse_words("AAA AAB ABA ABB BAA BBB ABAB ABBA AABBA BABAB ABC"),
         rng.below(12),
       ),
     }

@@ -1,6 +1,6 @@
 import ./onlooker { read_view, words_in }
 import ./sample { sample_list }
-import ./sketch { letters, sketch }
+import ./sketch { letters, parse_words, sketch }
 import ./test_player
 import ./move { Move }
 
@@ -373,7 +373,7 @@ test "a crowd that plays for long both scores targets and loses them" {
 fn hall_where_bob_holds(targets: Str) -> Hall {
   var hall = Hall {}, tx = Tx.for_test()
   for name in ["ann", "bob", "cy"] { hall.enter(name, "temple") }
-  hands = ["AAA ABC ABAB DDDDD", targets, "BBB BAC BABA EEEEE"].map(hand => words_in(hand))
+  hands = ["AAA ABC ABAB DDDDD", targets, "BBB BAC BABA EEEEE"].map(hand => parse_words(hand))
   deck = List.filled_by(12, i => hands[i % 3][i / 3])
   bag = letters("{"A".repeat(20)}{"B".repeat(20)}DDDDDEEEEEFFFFFFF")
   hall.start(edit tx, "ann", Setup { floor: sketch(".A.B.C .#"), bag, deck })
@@ -406,7 +406,7 @@ test "until bob scores, the others are sent the same text whatever he holds" (se
 test "the others are sent the same text whether or not cy has a target" (seed: u32) {
   bag = letters("{"A".repeat(20)}{"B".repeat(20)}FFF")
   var halls = ["ABA BAB", "ABA BAB FFF"].map(deck => {
-    hall_of("ann bob cy", Setup { floor: sketch(".A.B .#"), bag, deck: words_in(deck) })
+    hall_of("ann bob cy", Setup { floor: sketch(".A.B .#"), bag, deck: parse_words(deck) })
   })
 
   var rng = random.new(seed)
@@ -444,9 +444,9 @@ fn hall_of(names: Str, take setup: Setup) -> Hall {
 
 // Deals these hands, each of 3, 3, 4 and 5 letters, and leaves the deck with `spare`.
 fn dealing_of(rows: Str, bag: Str, hands: [Str], spare: Str = "") -> Setup {
-  held = hands.map(hand => words_in(hand))
+  held = hands.map(hand => parse_words(hand))
   deck = List.filled_by(4 * held.size, i => held[i % held.size][i / held.size])
-  Setup { floor: sketch(rows), bag: letters(bag), deck: deck + words_in(spare) }
+  Setup { floor: sketch(rows), bag: letters(bag), deck: deck + parse_words(spare) }
 }
 
 fn seeded_setup(seed: Int) -> Setup {
@@ -677,7 +677,7 @@ test "a computer plays on with the score and the targets that it's handed" {
   view = read_view(hall.rooms.at("temple").look("ann"))
   expect view.round == 5 and view.turn == 0 and view.standings[0].score == 6
   expect view.floor == sketch(wedge_floor) and view.bag == letters("EILNORS")
-  expect view.targets == words_in("CAT OIL LION STONE")
+  expect view.targets == parse_words("CAT OIL LION STONE")
 
   for name in ["ann", "bob"] { _ = hall.hear(name) }
   hall.type_line("ann", "handover")
@@ -741,7 +741,12 @@ fn hall_with_last_targets(has_cy: Bool) -> Hall {
     moves += ["drop g a1", "wedge a1", "drop u a2", "drop m a3"]
   }
 
-  setup = Setup { floor: sketch(". .#...# .# . . .#...#"), bag: letters(bag), deck: words_in(deck) }
+  setup = Setup {
+    floor: sketch(". .#...# .# . . .#...#"),
+    bag: letters(bag),
+    deck: parse_words(deck),
+  }
+
   var hall = hall_of(names, setup)
   seats = names.words().list()
   for turn, move in moves + ["drop c b1", "drop a d1"] {
@@ -753,7 +758,7 @@ fn hall_with_last_targets(has_cy: Bool) -> Hall {
     view = read_view(hall.look(name) else panic("the match is over"))
     expect view.round == 5 and view.turn == 0 and view.standings[seat].score == [6, 0, 3][seat]
     expect view.floor == sketch(".C.A .#...# .# . . .#...#") and view.bag == letters("EILNOST")
-    expect view.targets == words_in(["CAT", "OIL", ""][seat])
+    expect view.targets == parse_words(["CAT", "OIL", ""][seat])
   }
 
   hall

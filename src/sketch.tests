@@ -1,6 +1,8 @@
-// Floors as text, for tests: `.` is empty, `#` a pillar, `A` a loose tile and `a` a wedged one.
+// Floors, tiles and words as text, for tests. On a floor, `.` is empty, `#` a pillar, `A` a loose
+// tile and `a` a wedged one.
 import ./floor { Floor, Square, side }
 import ./lane { Cell, Letter }
+import ./word { Word }
 
 pub fn cells(row: Str) -> List<Cell> {
   row.bytes.map(mark => match mark {
@@ -25,3 +27,8 @@ pub fn sketch(rows: Str) -> Floor {
 pub fn square(name: Str) -> Square { Square { row: name[1] - '1', column: name[0] - 'a' } }
 
 pub fn letters(text: Str) -> List<Letter> { text.bytes.map(byte => Letter(byte)) }
+
+// Reads a hand or a deck, such as "CAT DOG". A slip in one stops the test.
+pub fn parse_words(text: Str) -> List<Word> {
+  text.words().map(word => Word.of(word) else panic("not a word"))
+}

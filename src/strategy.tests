@@ -1,8 +1,7 @@
 import ./game { Game, Standing }
-import ./onlooker { words_in }
 import ./setup { Setup }
 import ./sample { sample_list }
-import ./sketch { letters, sketch, square }
+import ./sketch { letters, parse_words, sketch, square }
 import ./test_player
 
 fn view_of(rows: Str, bag: Str, targets: Str) -> View {
@@ -12,7 +11,7 @@ fn view_of(rows: Str, bag: Str, targets: Str) -> View {
     standings: [Standing { name: "ann", score: 0 }, Standing { name: "bob", score: 0 }],
     turn: 0,
     round: 1,
-    targets: words_in(targets),
+    targets: parse_words(targets),
   }
 }
 
@@ -22,7 +21,7 @@ test "a computer takes the most points, and not the first word that it finds" {
   move = Position(each(Level.all), view).choose().move
   expect move.action == :drop('R')
   expect view.targets.filter(word => reading.reads(floor_after(move, view), word))
-    == words_in(claimed)
+    == parse_words(claimed)
 }
 
 test "a computer wedges a tile when only that scores" {
