@@ -17,29 +17,34 @@ const bot_advice = "Type bot to add a computer player.\n"
 const shortest_list =
   "ant art ear eat net rat sea ten east nest rest star earns stare tears treat".replace(" ", "\n")
 
-const arguments: List<Str> = ["--listen", "127.0.0.1:8090", "--words", "words.txt"]
-
-fn with_server(scenario: fn()) {
-  scenarios.run(main, settings: arguments, files: [("words.txt", shortest_list)], scenario)
+// Plays a scene against a fresh server. Without `turn_seconds`, it's given no such option.
+fn with_server(words: [u8] = shortest_list, turn_seconds: Int? = none, scene: fn()) {
+  limit = turn_seconds.map(seconds => "--turn-seconds {seconds}") else ""
+  options = "--listen 127.0.0.1:8090 --words words.txt {limit}"
+  scenarios.run(main, settings: options.words().list(), files: [("words.txt", words)], scene)
 }
 
-fn with_turn_seconds(seconds: Int, scenario: fn()) {
-  number = "{seconds}"
-  settings = arguments + ["--turn-seconds", number[..]]
-  scenarios.run(main, settings: settings, files: [("words.txt", shortest_list)], scenario)
+// Sends text on the named connection, which stays open, and returns what arrives. It gives up if
+// nothing has come within `patience`.
+fn send(connection: Str, text: Str, patience: Duration = 1s) -> Text {
+  write_bytes(connection, text, patience).bytes().utf8_lossy()
 }
 
-fn with_sample_list(scenario: fn()) {
-  settings = arguments + ["--turn-seconds", "2"]
-  scenarios.run(main, settings: settings, files: [("words.txt", sample_file)], scenario)
-}
+fn receive(connection: Str, patience: Duration = 1s) -> Text { send(connection, "", patience) }
 
-// Sends text on the named connection, which stays open, and returns what arrives within a second.
-fn send(connection: Str, text: Str) -> Text {
-  write_bytes(connection, text, 1s).bytes().utf8_lossy()
-}
+fn now() -> Duration { Duration.from_ms(checkpoint().at) }
 
-fn receive(connection: Str) -> Text { send(connection, "") }
+// `write_bytes` takes a reply to be complete, and returns, once nothing has arrived for this long.
+const pause_after_reply = 100ms
+
+// What a connection was sent, and when the last of it came.
+data Heard { text: Text, at: Duration }
+
+// Adds its time to what `send` or `receive` has just returned.
+fn timed(take text: Text) -> Heard {
+  at = if text.is_empty() { now() } else { now() - pause_after_reply }
+  Heard { text, at }
+}
 
 fn arrive(name: Str) { expect send(name, "{name}\n").contains("Hello, {name}.") }
 
@@ -301,7 +306,7 @@ test "players are told that a turn has 120 s, if the host gives no limit" with s
 
 test "players are told the limit that the host gives" with scenarios {
   seconds = each(1, 2, 3600)
-  with_turn_seconds(seconds, () => expect_limit_is_told(seconds))
+  with_server(turn_seconds: seconds, () => expect_limit_is_told(seconds))
 }
 
 test "a player who stops typing loses their turn after two minutes" with scenarios {
@@ -329,17 +334,6 @@ test "a player who walks away can't win by it, or keep newcomers out" with scena
     arrive("cy")
     expect send("cy", "join\n").starts_with("cy joins temple. Here: ann, cy.")
   })
-}
-
-// What a connection was sent, and when the last of it came.
-data Heard { text: Text, at: Duration }
-
-fn now() -> Duration { Duration.from_ms(checkpoint().at) }
-
-// Sends text, and waits as long as `patience` for anything to arrive.
-fn listen(connection: Str, patience: Duration, text: Str = "") -> Heard {
-  arrived = write_bytes(connection, text, patience).bytes().utf8_lossy()
-  Heard { text: arrived, at: if arrived.is_empty() { now() } else { now() - 100ms } }
 }
 
 fn mover_on(screen: Str) -> Text {
@@ -378,7 +372,7 @@ test "whatever is typed, a turn ends once, and runs out just when its time is up
     var rng = random.new(seed)
     rivals = ["bob", "cy", "di"][..1 + rng.below(3)]
     gather("temple", ["ann"] + rivals)
-    start = listen("ann", 1s, "start\n")
+    start = timed(send("ann", "start\n"))
     var screen = start.text, began = start.at
     while not screen.contains("Type start for another match") {
       mover = mover_on(screen)
@@ -391,9 +385,9 @@ test "whatever is typed, a turn ends once, and runs out just when its time is up
 
       typing = some_typing(screen, edit rng)
       heard = if mover == "ann" {
-        listen("ann", patience, some_move(screen))
+        timed(send("ann", some_move(screen), patience))
       } else {
-        tasks.all(() => listen("ann", patience), () => listen(typist, 10ms, typing)).0
+        tasks.all(() => timed(receive("ann", patience)), () => send(typist, typing, 10ms)).0
       }
 
       for line in heard.text.lines() {
@@ -424,22 +418,22 @@ test "whatever is typed, a turn ends once, and runs out just when its time is up
 // Starts a match in a room of these guests, and returns the first one's screen.
 fn start_match(room: Str, names: [Str]) -> Heard {
   gather(room, names)
-  listen(names[0], 1s, "start\n")
+  timed(send(names[0], "start\n"))
 }
 
 // Waits for the listener to be told that `late` ran out of time, in the second after `due`.
 fn expect_miss(listener: Str, late: Str, due: Duration) -> Heard {
-  heard = listen(listener, 10s)
+  heard = timed(receive(listener, 10s))
   expect heard.text.starts_with("{late} ran out of time.\n")
   expect due <= heard.at <= due + 1s
   heard
 }
 
 test "a missed turn changes only whose turn it is, and a move after it is refused" with scenarios {
-  with_turn_seconds(2, () => {
+  with_server(turn_seconds: 2, () => {
     start = start_match("temple", ["ann", "bob"])
-    before = [start.text, listen("bob", 1s).text]
-    after = [expect_miss("ann", "ann", start.at + 2s).text, listen("bob", 1s).text]
+    before = [start.text, receive("bob")]
+    after = [expect_miss("ann", "ann", start.at + 2s).text, receive("bob")]
     for seat in 0..2 {
       first = onlooker.read_view(before[seat].lines()[2..].join("\n"))
       next = after[seat].strip_prefix("ann ran out of time.\n") else panic("they weren't told")
@@ -451,10 +445,10 @@ test "a missed turn changes only whose turn it is, and a move after it is refuse
 }
 
 test "a player who's put out stays connected, and may join again" with scenarios {
-  with_turn_seconds(2, () => {
+  with_server(turn_seconds: 2, () => {
     var heard = start_match("temple", ["ann", "bob"])
     for round in 1..=2 {
-      moved = listen("ann", 1s, some_move(heard.text))
+      moved = timed(send("ann", some_move(heard.text)))
       expect moved.text.contains("Round {round} of 15")
       _ = receive("bob")
       heard = expect_miss("ann", "bob", moved.at + 2s)
@@ -469,17 +463,17 @@ test "a player who's put out stays connected, and may join again" with scenarios
 }
 
 test "misses that aren't in a row, or in one match, put nobody out" with scenarios {
-  with_turn_seconds(2, () => {
+  with_server(turn_seconds: 2, () => {
     var heard = start_match("temple", ["ann", "bob"])
     for round in 1..=15 {
-      moved = listen("ann", 1s, some_move(heard.text))
+      moved = timed(send("ann", some_move(heard.text)))
       expect moved.text.contains("Round {round} of 15")
       screen = receive("bob")
       if round is 1 | 3 | 15 {
         heard = expect_miss("ann", "bob", moved.at + 2s)
       } else {
         _ = send("bob", some_move(screen))
-        heard = listen("ann", 1s)
+        heard = timed(receive("ann"))
       }
     }
 
@@ -487,8 +481,8 @@ test "misses that aren't in a row, or in one match, put nobody out" with scenari
     expect receive("bob") == heard.text
 
     // Nobody is timed between matches.
-    expect listen("ann", 10s).text == ""
-    next = listen("ann", 1s, "start\n")
+    expect receive("ann", 10s) == ""
+    next = timed(send("ann", "start\n"))
     expect next.text.ends_with("Waiting for bob.\n")
     missed = expect_miss("ann", "bob", next.at + 2s)
     expect missed.text.contains("|    bob 0\n") and missed.text.ends_with(move_prompt)
@@ -503,7 +497,7 @@ fn drop_on_pillar(screen: Str) -> Text {
 }
 
 test "nothing that a player types, short of a move, holds their clock" with scenarios {
-  with_turn_seconds(2, () => {
+  with_server(turn_seconds: 2, () => {
     start = start_match("temple", ["ann", "bob"])
     for (line, answer) in [
       (Text("look\n"), move_prompt),
@@ -521,30 +515,30 @@ test "nothing that a player types, short of a move, holds their clock" with scen
 }
 
 test "a player who isn't reading doesn't hold their clock" with scenarios {
-  with_turn_seconds(2, () => {
+  with_server(turn_seconds: 2, () => {
     start = start_match("temple", ["ann", "bob"])
-    moved = listen("ann", 1s, some_move(start.text))
+    moved = timed(send("ann", some_move(start.text)))
 
     // The replies are far more than the network holds, and bob stops reading them at once.
-    _ = listen("bob", 1ms, "help\n".repeat(5000))
+    _ = send("bob", "help\n".repeat(5000), 1ms)
     _ = expect_miss("ann", "bob", moved.at + 2s)
   })
 }
 
 test "a player's leaving starts a new clock only if it was their turn" with scenarios {
   (leaver, late) = each(("cy", "ann"), ("ann", "bob"))
-  with_turn_seconds(4, () => {
+  with_server(turn_seconds: 4, () => {
     start = start_match("temple", ["ann", "bob", "cy"])
     for name in ["bob", "cy"] { _ = receive(name) }
     wait(start.at + 2s - now())
-    left = listen(leaver, 1s, "leave\n")
+    left = timed(send(leaver, "leave\n"))
     expect receive("bob").starts_with("{leaver} leaves temple.\n")
     _ = expect_miss("bob", late, (if leaver == "ann" { left.at } else { start.at }) + 4s)
   })
 }
 
 test "a room's clock doesn't outlive it, and a guest who waits isn't timed" with scenarios {
-  with_turn_seconds(4, () => {
+  with_server(turn_seconds: 4, () => {
     gather("temple", ["cy"])
     first = start_match("crypt", ["ann", "bob"])
     wait(first.at + 2s - now())
@@ -552,20 +546,20 @@ test "a room's clock doesn't outlive it, and a guest who waits isn't timed" with
       for name in ["ann", "bob"] { _ = send(name, line) }
     }
 
-    second = listen("ann", 1s, "start\n")
+    second = timed(send("ann", "start\n"))
     expect second.text.ends_with(move_prompt) and second.at < first.at + 4s
     _ = expect_miss("ann", "ann", second.at + 4s)
-    expect listen("cy", 10s).text == ""
+    expect receive("cy", 10s) == ""
   })
 }
 
 test "setting the date doesn't change how long a turn is" with scenarios {
   shift = each(1h, -1h)
-  with_turn_seconds(2, () => {
+  with_server(turn_seconds: 2, () => {
     _ = start_match("temple", ["ann", "bob"])
     move_clock(shift)
-    expect listen("ann", 1800ms).text == ""
-    expect listen("ann", 1s).text.starts_with("ann ran out of time.\n")
+    expect receive("ann", 1800ms) == ""
+    expect receive("ann").starts_with("ann ran out of time.\n")
   })
 }
 
@@ -575,7 +569,7 @@ fn race_the_clock(room: Str, delay: Duration) -> Bool {
   start = start_match(room, [ann, bob])
   _ = receive(bob)
   wait(start.at + delay - now())
-  (mine, turn) = tasks.all(() => listen(ann, 1s, some_move(start.text)), () => listen(bob, 1s))
+  (mine, turn) = tasks.all(() => timed(send(ann, some_move(start.text))), () => timed(receive(bob)))
 
   is_made = turn.text.contains("{ann} drops ")
   for heard in [mine.text, turn.text] {
@@ -590,7 +584,7 @@ fn race_the_clock(room: Str, delay: Duration) -> Bool {
 }
 
 test "a move that comes just as time runs out is either made or missed" with scenarios {
-  with_turn_seconds(1, () => {
+  with_server(turn_seconds: 1, () => {
     made = tasks.map_index(41, i => race_the_clock("r{i}", 900ms + i * 3ms))
     expect made.has(true) and made.has(false)
   })
@@ -678,7 +672,7 @@ fn movers_in(heard: Str) -> List<Text> {
 
 test "a computer plays a whole match, and goes first in the next when a person starts it"
     with scenarios {
-  with_sample_list(() => {
+  with_server(words: sample_file, turn_seconds: 2, () => {
     gather("temple", ["ann"])
     var heard = send("ann", "bot\nstart\n")
     for _ in 0..15 {
@@ -687,7 +681,7 @@ test "a computer plays a whole match, and goes first in the next when a person s
     }
 
     expect heard.contains("That was the last round.") and heard.contains("|  easy-1 ")
-    expect listen("ann", 1m).text == ""
+    expect receive("ann", 1m) == ""
     heard = send("ann", "start\n")
     expect movers_in(heard) == ["easy-1"] and heard.ends_with(move_prompt)
   })
@@ -695,12 +689,12 @@ test "a computer plays a whole match, and goes first in the next when a person s
 
 test "a computer moves when the turn comes by leaving or by a miss, until no person is left"
     with scenarios {
-  with_sample_list(() => {
+  with_server(words: sample_file, turn_seconds: 2, () => {
     gather("temple", ["ann"])
     _ = send("ann", "bot hard\n")
     _ = start_match("temple", ["bob"])
-    left = listen("ann", 1s, "leave\n")
-    moved = listen("bob", 1s)
+    left = timed(send("ann", "leave\n"))
+    moved = timed(receive("bob"))
     expect movers_in(moved.text) == ["hard-1"] and moved.text.ends_with(move_prompt)
 
     missed = expect_miss("bob", "bob", left.at + 2s)
@@ -714,12 +708,12 @@ test "a computer moves when the turn comes by leaving or by a miss, until no per
 
 test "a person who goes while computers are thinking leaves nothing behind" with scenarios {
   farewell = each("", "quit\n", "leave\n")
-  with_sample_list(() => {
+  with_server(words: sample_file, turn_seconds: 2, () => {
     gather("crypt", ["bob"])
     arrive("cy")
     screen = send("bob", "{"bot hard\n".repeat(3)}start\n")
     simulate(only: [], () => {
-      _ = listen("bob", 0s, some_move(screen) + farewell)
+      _ = send("bob", some_move(screen) + farewell, 0s)
       if farewell == "" { close("bob") }
       wait(10ms)
     })
@@ -727,12 +721,12 @@ test "a person who goes while computers are thinking leaves nothing behind" with
     wait(100ms)
     expect send("cy", "join crypt\n")
       == "cy joins crypt. Here: cy. Waiting for players.\n{bot_advice}"
-    expect listen("cy", 10s).text == ""
+    expect receive("cy", 10s) == ""
   })
 }
 
 test "hints are only for a person whose rivals are all computers" with scenarios {
-  with_sample_list(() => {
+  with_server(words: sample_file, turn_seconds: 2, () => {
     arrive("cy")
     expect send("cy", "hint\n") == "You aren't in a room. Type join.\n"
     gather("temple", ["ann"])
@@ -745,7 +739,7 @@ test "hints are only for a person whose rivals are all computers" with scenarios
       expect send(name, "hint\n") == "Hints are only for matches against computers.\n"
     }
 
-    left = listen("ann", 1s, "leave\n")
+    left = timed(send("ann", "leave\n"))
     screen = receive("bob")
     wait(1s)
 
@@ -803,14 +797,14 @@ fn handover_lines(name: Str, successor: Str) -> Text {
 
 test "a computer takes over a seat on its turn, plays the match out, and can then be dismissed"
     with scenarios {
-  with_sample_list(() => {
+  with_server(words: sample_file, turn_seconds: 2, () => {
     _ = start_match("temple", ["ann", "bob"])
     before = receive("bob").lines()[2..].join("\n")
     told = handover_lines("ann", "hard-1")
-    handed = listen("ann", 1s, "handover hard\n")
+    handed = timed(send("ann", "handover hard\n"))
     expect handed.text == told
 
-    moved = listen("bob", 1s)
+    moved = timed(receive("bob"))
     screen = before.replace("ann", "hard-1")
     for note in ["Round 1 of 15", "> hard-1 0", "bob 0", "Waiting for hard-1."] {
       expect screen.contains(note)
@@ -840,7 +834,7 @@ test "a computer takes over a seat on its turn, plays the match out, and can the
 }
 
 test "a seat is handed over out of turn in a full room, and keeps its place" with scenarios {
-  with_sample_list(() => {
+  with_server(words: sample_file, turn_seconds: 2, () => {
     gather("temple", ["ann"])
     _ = send("ann", "bot\n")
     gather("temple", ["bob"])
@@ -856,7 +850,7 @@ test "a seat is handed over out of turn in a full room, and keeps its place" wit
 }
 
 test "a handover doesn't touch another person's clock" with scenarios {
-  with_turn_seconds(3, () => {
+  with_server(turn_seconds: 3, () => {
     start = start_match("temple", ["ann", "bob", "cy"])
     wait(start.at + 2s - now())
     _ = send("cy", "handover\n")
@@ -868,7 +862,7 @@ test "a handover doesn't touch another person's clock" with scenarios {
 
 test "a handover is refused with the first reason that applies, and changes nothing"
     with scenarios {
-  with_sample_list(() => {
+  with_server(words: sample_file, turn_seconds: 2, () => {
     arrive("cy")
     for line in ["handover medium\n", "handover easy hard\n"] {
       expect send("cy", line) == "A computer is easy or hard.\n"
@@ -894,7 +888,7 @@ fn closing_lines(name: Str) -> Text {
 }
 
 test "the last person to hand over is told that the match ends" with scenarios {
-  with_sample_list(() => {
+  with_server(words: sample_file, turn_seconds: 2, () => {
     gather("temple", ["ann", "bob"])
     _ = send("ann", "bot\nstart\n")
     _ = receive("bob")
@@ -911,14 +905,14 @@ test "the last person to hand over is told that the match ends" with scenarios {
 
 test "a handover by the last person closes the room" with scenarios {
   (first, last) = each(("ann", "bob"), ("bob", "ann"))
-  with_sample_list(() => {
+  with_server(words: sample_file, turn_seconds: 2, () => {
     _ = start_match("temple", ["ann", "bob"])
     _ = send(first, "handover\n")
     _ = receive(last)
     expect send(last, "handover\n") == closing_lines(last)
     expect send(last, "join\n")
       == "{last} joins temple. Here: {last}. Waiting for players.\n{bot_advice}"
-    expect listen(last, 10s).text == "" and receive(first) == ""
+    expect receive(last, 10s) == "" and receive(first) == ""
   })
 }
 
