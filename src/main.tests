@@ -1,104 +1,24 @@
-// These tests run the real main on a simulated network and clock.
+// A scene runs the real main on a simulated network and clock. These are about starting and
+// stopping the server, and those in scenes/ are about what players see.
 import random
 import tasks
-import server/scenarios {
-  checkpoint, close, move_clock, run_command, send_sigterm, wait, write_bytes,
-}
+import server/scenarios { checkpoint, close, move_clock, run_command, send_sigterm, wait }
 import ./game
 import ./onlooker
 import ./sample { sample_file }
-
-const welcome = "Welcome to the Tilting Letter Floor. What's your name?\n"
-
-const move_prompt = "Your turn: drop LETTER SQUARE TILT, or wedge SQUARE TILT.\n"
-
-const bot_advice = "Type bot to add a computer player.\n"
+import ./scenes/client {
+  arrive, bot_advice, expect_miss, gather, move_prompt, mover_on, movers_in, now, receive, send,
+  some_move, start_match, timed, welcome,
+}
 
 const shortest_list =
   "ant art ear eat net rat sea ten east nest rest star earns stare tears treat".replace(" ", "\n")
 
 // Plays a scene against a fresh server. Without `turn_seconds`, it's given no such option.
-fn with_server(words: [u8] = shortest_list, turn_seconds: Int? = none, scene: fn()) {
+pub fn with_server(words: [u8] = shortest_list, turn_seconds: Int? = none, scene: fn()) {
   limit = turn_seconds.map(seconds => "--turn-seconds {seconds}") else ""
   options = "--listen 127.0.0.1:8090 --words words.txt {limit}"
   scenarios.run(main, settings: options.words().list(), files: [("words.txt", words)], scene)
-}
-
-// Sends text on the named connection, which stays open, and returns what arrives. It gives up if
-// nothing has come within `patience`.
-fn send(connection: Str, text: Str, patience: Duration = 1s) -> Text {
-  write_bytes(connection, text, patience).bytes().utf8_lossy()
-}
-
-fn receive(connection: Str, patience: Duration = 1s) -> Text { send(connection, "", patience) }
-
-fn now() -> Duration { Duration.from_ms(checkpoint().at) }
-
-// `write_bytes` takes a reply to be complete, and returns, once nothing has arrived for this long.
-const pause_after_reply = 100ms
-
-// What a connection was sent, and when the last of it came.
-data Heard { text: Text, at: Duration }
-
-// Adds its time to what `send` or `receive` has just returned.
-fn timed(take text: Text) -> Heard {
-  at = if text.is_empty() { now() } else { now() - pause_after_reply }
-  Heard { text, at }
-}
-
-fn arrive(name: Str) { expect send(name, "{name}\n").contains("Hello, {name}.") }
-
-test "a guest is asked for a name until they give a good one that's free" with scenarios {
-  with_server(() => {
-    expect receive("a") == welcome
-    expect send("a", " Ann\r\n").starts_with("Hello, ann.")
-    expect send("b", "ANN\n") == "{welcome}That name is taken. What's your name?\n"
-    for bad in ["", "b b", "bób", "b\rb", "abcdefghijklmnopq"] {
-      expect send("b", "{bad}\n") == "A name is 1 to 16 letters or digits. What's your name?\n"
-    }
-
-    expect send("b", "abcdefghijklmnop\n").starts_with("Hello, abcdefghijklmnop.")
-  })
-}
-
-test "a name is free again once its guest quits or hangs up" with scenarios {
-  with_server(() => {
-    arrive("ann")
-    reply = write_bytes("ann", "quit\n", 1s)
-    expect reply.bytes() == "Goodbye.\n"
-    expect reply.is_closed()
-
-    expect send("second", "ann\n").contains("Hello, ann.")
-    close("second")
-    wait(1s)
-    expect send("third", "ann\n").contains("Hello, ann.")
-  })
-}
-
-test "only one of the guests who ask for a name at once gets it" with scenarios {
-  with_server(() => {
-    replies = simulate(only: [], () => tasks.map_index(3, i => send("client-{i}", "ann\n")))
-    expect replies.count(reply => reply.contains("Hello, ann.")) == 1
-    expect replies.count(reply => reply.contains("That name is taken.")) == 2
-  })
-}
-
-test "a silent guest keeps their place, but only once they have a name" with scenarios {
-  with_server(() => {
-    arrive("ann")
-    expect receive("nameless") == welcome
-    wait(1h)
-    expect receive("nameless") == "You didn't give a name in time. Goodbye.\n"
-    expect send("ann", "quit\n") == "Goodbye.\n"
-  })
-}
-
-test "a line that's too long ends a connection that has no name yet" with scenarios {
-  with_server(() => {
-    reply = write_bytes("nameless", "{"x".repeat(300)}\n", 1s)
-    expect reply.bytes() == "{welcome}That line is too long. Goodbye.\n"
-    expect reply.is_closed()
-  })
 }
 
 test "a shutdown says goodbye, and doesn't wait for an idle guest" with scenarios {
@@ -129,79 +49,6 @@ test "the server won't start with a bad limit on turns" with scenarios {
       expect refused.stdout == ""
     }
   })
-}
-
-// Brings each guest into a room, and reads all that they've been told.
-fn gather(room: Str, names: [Str]) {
-  for name in names {
-    arrive(name)
-    expect send(name, "join {room}\n").starts_with("{name} joins {room}.")
-  }
-
-  for name in names { _ = receive(name) }
-}
-
-test "guests join and leave rooms, and an empty room closes" with scenarios {
-  with_server(() => {
-    gather("temple", ["ann"])
-    gather("crypt", ["cy"])
-    arrive("bob")
-    expect send("bob", "rooms\n") == "crypt: cy\ntemple: ann\n"
-    expect send("bob", "leave\n") == "You aren't in a room. Type join.\n"
-    expect send("bob", "JOIN\n").starts_with("bob joins temple. Here: ann, bob.")
-    expect receive("ann").starts_with("bob joins temple. Here: ann, bob.")
-    expect send("bob", "join crypt\n") == "You're in temple already. Type leave first.\n"
-
-    close("ann")
-    expect receive("bob") == "ann leaves temple.\n"
-    expect send("bob", "leave\nrooms\n") == "bob leaves temple.\ncrypt: cy\n"
-    expect receive("cy") == ""
-  })
-}
-
-test "only one of the guests who go for the last seat at once gets it" with scenarios {
-  with_server(() => {
-    gather("temple", ["ann", "bob", "cy"])
-    late = ["di", "ed", "flo"]
-    for name in late { arrive(name) }
-    replies = simulate(only: [], () => tasks.map(late, name => send(name, "join\n")))
-    expect replies.count(reply => reply.contains("joins temple.")) == 1
-    refusal = "That room is full. Type join and a new room name to open another.\n"
-    expect replies.count(reply => reply == refusal) == 2
-  })
-}
-
-test "a guest who arrives during the temple's match is told how to open a room" with scenarios {
-  with_server(() => {
-    gather("temple", ["ann", "bob"])
-    _ = send("ann", "start\n")
-    arrive("cy")
-    expect send("cy", "rooms\n")
-      == "No room is waiting for players. Type join and a new room name to open one.\n"
-    expect send("cy", "join\n")
-      == "A match is on in that room. Type join and a new room name to open another.\n"
-    expect send("cy", "join crypt\n").starts_with("cy joins crypt.")
-  })
-}
-
-test "a bad line gets advice, and the guest stays connected" with scenarios {
-  with_server(() => {
-    arrive("ann")
-    expect send("ann", "\n  \r\n") == ""
-    expect send("ann", "dance\n") == "I don't know that command. Type help for the list.\n"
-    expect send("ann", "help\n").starts_with("Make your secret targets read across or down.")
-    expect send("ann", "join a b\n") == "A room's name is 1 to 16 letters or digits.\n"
-    expect send("ann", "{"x".repeat(5000)}\nquit\n") == "That line is too long.\nGoodbye.\n"
-  })
-}
-
-// Drops the bag's first letter on the first empty square that a player's screen shows.
-fn some_move(screen: Str) -> Text {
-  letter = screen.lines().last_where(line => line.starts_with("Bag: ")) else panic("no bag")
-  rows = screen.lines().filter(line => line.get(2) == '|').last_items(7)
-  row = rows.first_where(line => line.contains(".")) else panic("the floor is full")
-  column = ((row.find('.') else panic("the row is full")) - 3) / 3
-  "drop {letter[5..6]} {Char(u8('a' + column))}{row[..1]} down\n"
 }
 
 test "two players play a match to its end, and the other goes first in the next" with scenarios {
@@ -336,11 +183,6 @@ test "a player who walks away can't win by it, or keep newcomers out" with scena
   })
 }
 
-fn mover_on(screen: Str) -> Text {
-  marked = screen.lines().last_where(line => line.contains("|  > ")) else panic("no turn is shown")
-  Text(marked.cut_last('>').1?.words().first() else panic("no name follows the mark"))
-}
-
 // Anything that a player might send, from nothing at all to half of a line.
 fn some_typing(screen: Str, edit rng: random.Rng) -> Text {
   move = some_move(screen)
@@ -413,20 +255,6 @@ test "whatever is typed, a turn ends once, and runs out just when its time is up
       expect heard.at - began <= 121s
     }
   })
-}
-
-// Starts a match in a room of these guests, and returns the first one's screen.
-fn start_match(room: Str, names: [Str]) -> Heard {
-  gather(room, names)
-  timed(send(names[0], "start\n"))
-}
-
-// Waits for the listener to be told that `late` ran out of time, in the second after `due`.
-fn expect_miss(listener: Str, late: Str, due: Duration) -> Heard {
-  heard = timed(receive(listener, 10s))
-  expect heard.text.starts_with("{late} ran out of time.\n")
-  expect due <= heard.at <= due + 1s
-  heard
 }
 
 test "a missed turn changes only whose turn it is, and a move after it is refused" with scenarios {
@@ -665,11 +493,6 @@ test "only one of those who go for the last seat at once, for a computer or not,
   })
 }
 
-// Who made each of the moves that a text reports.
-fn movers_in(heard: Str) -> List<Text> {
-  heard.lines().filter(line => line.contains(" and tilts ")).map(line => Text(line.cut(' ').0))
-}
-
 test "a computer plays a whole match, and goes first in the next when a person starts it"
     with scenarios {
   with_server(words: sample_file, turn_seconds: 2, () => {
@@ -766,28 +589,6 @@ test "a hint can be pasted with its full stop" with scenarios {
 
     expect send("ann", "try wedge a1 u.\n") == send("ann", "try wedge a1 up\n")
     expect send("ann", "look.\n") == "I don't know that command. Type help for the list.\n"
-  })
-}
-
-test "help explains computers and hints" with scenarios {
-  with_server(() => {
-    arrive("ann")
-    help = send("ann", "help\n")
-    for line in ["\nbot [easy|hard] ", "\ndismiss NAME ", "\nhint ", "\nhandover "] {
-      expect help.contains(line)
-    }
-  })
-}
-
-test "help warns that a match may end before its 15 rounds" with scenarios {
-  with_server(() => {
-    arrive("ann")
-    expect send("ann", "help\n")
-      .replace("\n", " ")
-      .contains(
-        "after 15 rounds wins. A match ends sooner if the floor is full, the bag is empty, "
-          + "nobody has a target left or only one player remains."
-      )
   })
 }
 
