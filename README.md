@@ -105,7 +105,7 @@ The proofs are about one match and its room. The server around them is only test
 That a guest who leaves a room, hands over, looks, tries a move or asks for a hint is one of its members, that one who joins is a person and isn't, that a room where a computer is seated isn't empty, and that the word list is long enough.
 
 ## What's only tested
-Reading the options, the word list and commands, laying out and shuffling a match, drawing, what `try` shows, which room each guest is in, the advice that guests are given and the order of refusals, how well hard plays, that a computer with no targets varies its moves, delivering messages, and players who act at once or hang up. src/hall.tests has six guests act at random and checks what each of them hears, and plays two matches side by side that differ only in one hand. test/crowd.py plays 50 matches at once on the built server, with a list of half a million lines. src/main.tests times every turn of matches in which players type anything or nothing, and test/clock.py races a move against the real clock in 200 rooms at once. src/strategy.tests checks a computer's choice against every move that could be typed, and src/hall.tests has its choices arrive late and out of order, while guests leave and hand over. test/computers.py follows hints through 200 matches against easy, winning about 185 with 18 points on average, and times 25 rooms of hard computers beside a flood of hints.
+Reading the options, the word list and commands, laying out and shuffling a match, drawing, what `try` shows, which room each guest is in, the advice that guests are given and the order of refusals, how well hard plays, that a computer with no targets varies its moves, delivering messages, and players who act at once or hang up. src/hall.tests has six guests act at random and checks what each of them hears, and plays two matches side by side that differ only in one hand. test/crowd.py plays 50 matches at once on the built server, with a list of half a million lines. src/scenes/clock.tests times every turn of matches in which players type anything or nothing, and test/clock.py races a move against the real clock in 200 rooms at once. src/strategy.tests checks a computer's choice against every move that could be typed, and src/hall.tests has its choices arrive late and out of order, while guests leave and hand over. test/computers.py follows hints through 200 matches against easy, winning about 185 with 18 points on average, and times 25 rooms of hard computers beside a flood of hints.
 
 ## Where things are
 In src/, the rules are lane, floor, reading, move, dealing, setup and game, and they use no ports. screen draws, and command parses. computer has the levels and names, and strategy picks a move from one player's view. room keeps a match private, and writes what each member is told of it. hall is the state that connections share, talk serves one connection, timekeeper ends the turns whose time is up, and thinker makes the computers' moves.

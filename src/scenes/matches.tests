@@ -1,0 +1,96 @@
+// Starting a match among people, playing it and leaving it.
+import tasks
+import server/scenarios { close }
+import /src/main { with_server }
+import /src/onlooker
+import /src/word
+import ./client { arrive, bot_advice, gather, move_prompt, receive, send, some_move }
+
+test "two players play a match to its end, and the other goes first in the next" with scenarios {
+  with_server(() => {
+    gather("temple", ["ann"])
+    expect send("ann", "start\n") == "Wait for another player to join.\n{bot_advice}"
+    expect send("ann", "look\n") == "No match is on. Type start to begin one.\n"
+    gather("temple", ["bob"])
+    expect send("bob", "start\n").ends_with("Waiting for ann.\n")
+
+    arrive("cy")
+    expect send("cy", "join\n")
+      == "A match is on in that room. Type join and a new room name to open another.\n"
+    var turns = 0, screen = receive("ann")
+    while not screen.contains("Type start for another match") {
+      expect turns < 30 and screen.contains("Your turn")
+      _ = send(["ann", "bob"][turns % 2], some_move(screen))
+      turns += 1
+      screen = receive(["ann", "bob"][turns % 2])
+    }
+
+    expect receive("cy") == ""
+    expect send("ann", "start\n").ends_with("Waiting for bob.\n")
+  })
+}
+
+test "each connection is sent its own targets, and nobody else's" with scenarios {
+  names = ["ann", "bob", "cy", "di"]
+  with_server(() => {
+    gather("temple", names)
+    heard = simulate(only: [], () => tasks.map(names, name => send(name, "start\nlook\n")))
+    hands = heard.map(text => Set.of(onlooker.words_in(text.replace(move_prompt, ""))))
+    for seat, hand in hands {
+      expect hand.size == 4
+      for other in hands[..seat] { expect not hand.has_any(other) }
+    }
+  })
+}
+
+// Otherwise a player could learn every seat's targets by opening a room of their own.
+test "each match is dealt afresh" with scenarios {
+  with_server(() => {
+    var hands = Set<List<word.Word>>()
+    for room in ["temple", "crypt", "annex"] {
+      gather(room, ["{room}1", "{room}2"])
+      heard = send("{room}1", "start\n")
+      _ = hands.add(onlooker.words_in(heard.replace(move_prompt, "")))
+    }
+
+    expect hands.size > 1  // On so short a list, two of them may be the same by chance.
+  })
+}
+
+test "a match goes on when a player hangs up, and the last one left wins" with scenarios {
+  with_server(() => {
+    gather("temple", ["ann", "bob", "cy"])
+    _ = send("ann", "start\n")
+    close("ann")
+    expect receive("bob").ends_with(move_prompt)
+    expect send("cy", "look\n").ends_with("Waiting for bob.\n")
+    expect send("cy", "leave\n") == "cy leaves temple.\n"
+    expect receive("bob").contains("Only one player is left. bob wins!")
+  })
+}
+
+test "when everyone starts, moves or leaves at once, it happens in some one order" with scenarios {
+  names = ["ann", "bob", "cy"]
+  with_server(() => {
+    gather("temple", names)
+    simulate(only: [], () => {
+      starts = tasks.map(names, name => send(name, "start\n"))
+      expect starts.count(reply => reply.contains("has started already")) == 2
+
+      // All three drop a tile twice. Nobody may move twice running, or before their turn.
+      move = some_move(starts[0])
+      replies = tasks.map(names, name => send(name, move + move))
+      for reply in replies {
+        movers = reply.lines().filter(line => line.contains(" drops ")).map(line => line.cut(' ').0)
+        expect not movers.is_empty()
+        for i, mover in movers { expect mover == names[i % 3] }
+      }
+
+      _ = tasks.map(names, name => send(name, "quit\n"))
+    })
+
+    arrive("di")
+    expect send("di", "rooms\n")
+      == "No room is waiting for players. Type join and a new room name to open one.\n"
+  })
+}
