@@ -6,13 +6,30 @@ import ./move { Move }
 
 fn Hall.hear(edit self, name: Str) -> Text { @take_outbox(name).text }
 
-fn Hall.type_line(edit self, name: Str, line: Str) {
+// Carries out a line, as a connection does. A mistake fails, so that a test can't overlook one.
+// `words` is the list that a `start` deals from.
+fn Hall.type_line(edit self, name: Str, line: Str, words: WordList = sample_list) {
   var tx = Tx.for_test()
   order = command.parse(line) else panic("the line is blank")
-  if @obey(edit tx, name, order, sample_list) is some(position) {
+  if @obey(edit tx, name, order, words) is some(position) {
     expect @give_hint(edit tx, name, position.choose())
   }
 }
+
+// Types a line that may be refused. As on the server, a mistake drops whatever the line did, and
+// its advice is sent instead.
+fn Hall.attempt(edit self, name: Str, line: Str, words: WordList = sample_list) {
+  var tx = Tx.for_test(), draft = copy self
+  draft.type_line(name, line, words) catch mistake {
+    @tell(edit tx, name, mistake.advice)
+    return
+  }
+
+  self = draft
+}
+
+// The line that makes a move.
+fn line_for(move: Move) -> Text { screen.draw_hint(move).trim_prefix("Try ").trim_suffix(".") }
 
 fn Hall.enter(edit self, name: Name, room: Str) {
   var tx = Tx.for_test()
@@ -107,7 +124,7 @@ test "a second miss in a row goes just as leaving would have, after the line abo
       hall.run_out()
     } else {
       seen = hall.rooms.at("temple").look(name)
-      hall.run(name, :play(test_player.choose(read_view(seen), edit rng, 1)))
+      hall.type_line(name, line_for(test_player.choose(read_view(seen), edit rng, 1)))
     }
 
     for member in names { _ = hall.hear(member) }
@@ -184,18 +201,6 @@ const busy_list = WordList.parse(busy_words().join("\n"))
 
 const crowd: List<Name> = ["ann", "bob", "cy", "di", "ed", "flo"]
 
-// As on the server, a mistake drops whatever the command did, and its advice is sent instead.
-fn Hall.run(edit self, name: Str, order: Command) {
-  var tx = Tx.for_test(), draft = copy self
-  asked = draft.obey(edit tx, name, order, busy_list) catch mistake {
-    @tell(edit tx, name, mistake.advice)
-    return
-  }
-
-  if asked is some(position) { expect draft.give_hint(edit tx, name, position.choose()) }
-  self = draft
-}
-
 // The next line of a guest who does just what they're told, or joins a room that's listed.
 fn advised_line(heard: Str) -> Text? {
   advice = heard.cut_text("Type ").1 else {
@@ -219,8 +224,7 @@ test "a newcomer who does what they're told gets a seat, however busy the rooms 
   greeting = hall.hear("ann")
   var line: Text? = each(advised_line(greeting), "rooms", "join crypt", "look", "start", "leave")
   for _ in 0..3 {
-    typed = line else break
-    hall.run("ann", command.parse(typed) else panic("the line is blank"))
+    hall.attempt("ann", line else break)
     if hall.guests.at("ann").room is not none { break }
     line = advised_line(hall.hear("ann"))
   }
@@ -230,22 +234,23 @@ test "a newcomer who does what they're told gets a seat, however busy the rooms 
 
 // What `look` shows the guest, if they're in a match.
 fn Hall.look(edit self, name: Str) -> Text? {
-  @run(name, :look)
+  @attempt(name, "look")
   seen = @hear(name)
   if seen.contains("Your targets") { seen } else { none }
 }
 
 fn targets_on(seen: Text?) -> List<word.Word> { read_view(seen else return []).targets }
 
-fn some_order(seen: Text?, edit rng: random.Rng) -> Command {
-  other_orders: List<Command> = [:join("temple"), :join("crypt"), :start, :rooms, :leave]
-  view = read_view(seen else return other_orders[rng.below(other_orders.size)])
+// What a guest might type next, given what `look` shows them.
+fn some_line(seen: Text?, edit rng: random.Rng) -> Text {
+  other_lines = ["join temple", "join crypt", "start", "rooms", "leave"]
+  view = read_view(seen else return other_lines[rng.below(other_lines.size)])
   move = test_player.choose(view, edit rng, 8)
   match rng.below(40) {
-    0 => other_orders[rng.below(other_orders.size)]
-    1..=4 => :preview(move)
-    5..=8 => :play(Move { ..move, action: :wedge })
-    else => :play(move)
+    0 => other_lines[rng.below(other_lines.size)]
+    1..=4 => "try {line_for(move)}"
+    5..=8 => line_for(Move { ..move, action: :wedge })
+    else => line_for(move)
   }
 }
 
@@ -265,9 +270,9 @@ test "a move does just what trying it showed, in any direction" {
     name = crowd[turn % 2]
     _ = hall.hear(name)
     move = test_player.choose(read_view(hall.look(name) else break), edit rng, 2)
-    hall.run(name, :preview(move))
+    hall.type_line(name, "try {line_for(move)}")
     tried = hall.hear(name)
-    hall.run(name, :play(move))
+    hall.type_line(name, line_for(move))
     played = hall.hear(name)
 
     // Trying a move doesn't star the other player's words.
@@ -313,7 +318,7 @@ fn watch_crowd(seed: Int, steps: Int) -> (Int, Int) {
       hall.depart(edit tx, crowd[actor])
       expect hall.arrive(edit tx, crowd[actor])
     } else {
-      hall.run(crowd[actor], some_order(screens[actor], edit rng))
+      hall.attempt(crowd[actor], some_line(screens[actor], edit rng), busy_list)
     }
 
     hall.expect_rooms_in_order()
@@ -398,8 +403,8 @@ test "until bob scores, the others are sent the same text whatever he holds" (se
     actor = crowd[rng.below(3)]
     seen = halls[0].look(actor)
     expect halls[1].look(actor) == seen or actor == "bob"
-    order = some_order(seen, edit rng)
-    for edit hall in halls { hall.run(actor, order) }
+    line = some_line(seen, edit rng)
+    for edit hall in halls { hall.attempt(actor, line) }
   }
 }
 
@@ -413,8 +418,8 @@ test "the others are sent the same text whether or not cy has a target" (seed: u
   for _ in 0..100 {
     for name in crowd[..2] { expect halls[0].look(name) == halls[1].look(name) }
     actor = crowd[rng.below(3)]
-    order = some_order(halls[0].look(actor), edit rng)
-    for edit hall in halls { hall.run(actor, order) }
+    line = some_line(halls[0].look(actor), edit rng)
+    for edit hall in halls { hall.attempt(actor, line) }
 
     // They may learn of it once neither of them has a target, or if cy scores.
     heard = List.filled_by(2, i => crowd[..3].map(name => halls[i].hear(name)))
@@ -580,14 +585,14 @@ test "a hint that's ready only after its turn has run out isn't given" {
 }
 
 // One step of a guest who may also seat computers, dismiss them, ask for hints and hand over.
-fn order_among_computers(seen: Text?, edit rng: random.Rng) -> Command {
+fn line_among_computers(seen: Text?, edit rng: random.Rng) -> Text {
   match rng.below(20) {
-    0..=3 if seen is none => :bot(computer.Level.all[rng.below(2)])
-    4 => :dismiss(["easy-1", "hard-1", "ann"][rng.below(3)])
-    5 => :hint
-    6 => :leave
-    7 => :handover(computer.Level.all[rng.below(2)])
-    else => some_order(seen, edit rng)
+    0..=3 if seen is none => "bot {Level.all[rng.below(2)].name}"
+    4 => "dismiss {["easy-1", "hard-1", "ann"][rng.below(3)]}"
+    5 => "hint"
+    6 => "leave"
+    7 => "handover {Level.all[rng.below(2)].name}"
+    else => some_line(seen, edit rng)
   }
 }
 
@@ -636,7 +641,7 @@ fn watch_computers(seed: Int, steps: Int) -> Int {
       }
       else => {
         room = copy hall.guests.at(actor).room
-        hall.run(actor, order_among_computers(hall.look(actor), edit rng))
+        hall.attempt(actor, line_among_computers(hall.look(actor), edit rng), busy_list)
         hall.expect_seats_as_told(hall.hear(actor), room else hall.guests.at(actor).room else "")
       }
     }
