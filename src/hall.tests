@@ -6,6 +6,11 @@ import ./move { Move }
 
 fn Hall.hear(edit self, name: Str) -> Text { @take_outbox(name).text }
 
+// Has every guest read what they've been sent so far.
+fn Hall.skip_output(edit self) {
+  for name in @guests.keys() { _ = @hear(name) }
+}
+
 // Carries out a line, as a connection does. A mistake fails, so that a test can't overlook one.
 // `words` is the list that a `start` deals from.
 fn Hall.type_line(edit self, name: Str, line: Str, words: WordList = sample_list) {
@@ -59,19 +64,13 @@ test "a guest who doesn't read is cut off, and doesn't hold up the others" {
   expect outbox.text.size < max_outbox_size + 100
 }
 
-// ann holds DOG, COD, DOGS and GOADS, and bob holds CAT, SOD, GODS and GOATS.
-fn hall_with_match() -> Hall {
-  var hall = Hall {}, tx = Tx.for_test()
-  for name in ["ann", "bob"] { hall.enter(name, "temple") }
-  deck: List<word.Word> = [
-    "DOG", "CAT", "COD", "SOD", "DOGS", "GODS", "GOADS", "GOATS", "GOD", "GAS",
-  ]
-  hall.start(edit tx, "ann", Setup { floor: sketch(".C.A .#"), bag: letters("ADGOST"), deck })
-  hall
+// `drop t g1 left` scores the second player's CAT, and uses up the only C and the only T.
+fn cat_setup() -> Setup {
+  dealing_of(".C.A .#", "ADGOST", ["DOG COD DOGS GOADS", "CAT SOD GODS GOATS"], "GOD GAS")
 }
 
 test "each player hears of their own targets, and of others' only when they score" {
-  var hall = hall_with_match()
+  var hall = hall_at_start("ann bob", cat_setup())
   hall.type_line("ann", "drop t g1 left")
   ann = hall.hear("ann")
   bob = hall.hear("bob")
@@ -90,10 +89,8 @@ test "each player hears of their own targets, and of others' only when they scor
 }
 
 test "a match that ends because the deck has run out doesn't blame the tiles" {
-  var hall = Hall {}, tx = Tx.for_test()
-  for name in ["ann", "bob"] { hall.enter(name, "temple") }
   setup = Setup { floor: sketch(".C.A"), bag: letters("ACDGOTT"), deck: ["CAT"] }
-  hall.start(edit tx, "ann", setup)
+  var hall = hall_of("ann bob", setup)
 
   // The bag can still spell the word after this.
   hall.type_line("ann", "drop t g1 left")
@@ -110,10 +107,8 @@ fn Hall.run_out(edit self) {
 
 test "a second miss in a row goes just as leaving would have, after the line about time" {
   names = crowd[..each(2..=4)]
-  var hall = Hall {}, tx = Tx.for_test(), rng = random.new(1)
-  for name in names { hall.enter(name, "temple") }
-  hall.start(edit tx, "ann", Setup.random(sample_list, edit rng))
-  for name in names { _ = hall.hear(name) }
+  var rng = random.new(1)
+  var hall = hall_of(names.join(" "), Setup.random(sample_list, edit rng))
 
   // The same seat misses two rounds running, which may be the last two.
   silent = names[each(0..names.size)]
@@ -127,7 +122,7 @@ test "a second miss in a row goes just as leaving would have, after the line abo
       hall.type_line(name, line_for(test_player.choose(read_view(seen), edit rng, 1)))
     }
 
-    for member in names { _ = hall.hear(member) }
+    hall.skip_output()
   }
 
   var left = copy hall
@@ -142,7 +137,7 @@ test "a second miss in a row goes just as leaving would have, after the line abo
 }
 
 test "calling time on a room that has moved on, or has closed, does nothing" {
-  var hall = hall_with_match(), tx = Tx.for_test()
+  var hall = hall_of("ann bob", cat_setup()), tx = Tx.for_test()
   _ = tasks.sleep(121s)
   expect hall.overdue_rooms(Clock.monotonic()) == ["temple"]
   lines: List<(Text, Text)> = each(
@@ -152,7 +147,7 @@ test "calling time on a room that has moved on, or has closed, does nothing" {
     [("ann", "leave"), ("bob", "leave"), ("ann", "join"), ("bob", "join"), ("ann", "start")],
   )
   for (name, line) in lines { hall.type_line(name, line) }
-  for name in ["ann", "bob"] { _ = hall.hear(name) }
+  hall.skip_output()
 
   hall.call_time(edit tx, "temple")
   expect hall.hear("ann") == "" and hall.hear("bob") == ""
@@ -166,13 +161,12 @@ test "a move that's refused says why" {
     ("ann", "wedge b2 left", "There's no loose tile on that square."),
     ("ann", "start", "The match has started already."),
   )
-  var hall = hall_with_match()
+  var hall = hall_of("ann bob", cat_setup())
   expect hall.type_line(name, line) fails Mistake { advice }
 }
 
 test "trying a move shows only your own words, tells nobody else, and changes nothing" {
-  var hall = hall_with_match()
-  for name in ["ann", "bob"] { _ = hall.hear(name) }
+  var hall = hall_of("ann bob", cat_setup())
   start = copy hall.rooms.at("temple")
 
   hall.type_line("ann", "try drop t g1 left")
@@ -263,9 +257,8 @@ fn first_floor(text: Str) -> Text {
 fn unmarked(squares: Str) -> List<u8> { squares.bytes.chunks(3).map(square => square[1]) }
 
 test "a move does just what trying it showed, in any direction" {
-  var hall = Hall {}, tx = Tx.for_test(), rng = random.new(each(0..5)), scored = 0
-  for name in crowd[..2] { hall.enter(name, "temple") }
-  hall.start(edit tx, "ann", Setup.random(busy_list, edit rng))
+  var rng = random.new(each(0..5)), scored = 0
+  var hall = hall_of("ann bob", Setup.random(busy_list, edit rng))
   for turn in 0..30 {
     name = crowd[turn % 2]
     _ = hall.hear(name)
@@ -308,7 +301,7 @@ fn watch_crowd(seed: Int, steps: Int) -> (Int, Int) {
     hall.enter(name, ["temple", "crypt"][rng.below(2)]) catch _ {}
   }
 
-  for name in crowd { _ = hall.hear(name) }
+  hall.skip_output()
 
   var screens = List.filled<Text?>(crowd.size, none)
   for _ in 0..steps {
@@ -374,23 +367,15 @@ test "a crowd that plays for long both scores targets and loses them" {
   expect scored >= 20 and lost >= 3
 }
 
-// ann and cy hold the same targets in every such match, and bob holds these four.
-fn hall_where_bob_holds(targets: Str) -> Hall {
-  var hall = Hall {}, tx = Tx.for_test()
-  for name in ["ann", "bob", "cy"] { hall.enter(name, "temple") }
-  hands = ["AAA ABC ABAB DDDDD", targets, "BBB BAC BABA EEEEE"].map(hand => parse_words(hand))
-  deck = List.filled_by(12, i => hands[i % 3][i / 3])
-  bag = letters("{"A".repeat(20)}{"B".repeat(20)}DDDDDEEEEEFFFFFFF")
-  hall.start(edit tx, "ann", Setup { floor: sketch(".A.B.C .#"), bag, deck })
-  hall
-}
-
 test "until bob scores, the others are sent the same text whatever he holds" (seed: u32) {
-  // In the first, bob loses a target as soon as ann or cy scores with the only C.
-  var halls = [
-    hall_where_bob_holds("FAC FAF FABF FFFFF"),
-    hall_where_bob_holds("FBF ABA FDFD FAFAF"),
-  ]
+  bag = "{"A".repeat(20)}{"B".repeat(20)}DDDDDEEEEEFFFFFFF"
+
+  // With the first hand, bob loses a target as soon as ann or cy scores with the only C.
+  var halls = ["FAC FAF FABF FFFFF", "FBF ABA FDFD FAFAF"].map(hand => {
+    hands = ["AAA ABC ABAB DDDDD", hand, "BBB BAC BABA EEEEE"]
+    hall_at_start("ann bob cy", dealing_of(".A.B.C .#", bag, hands))
+  })
+
   var rng = random.new(seed)
   for _ in 0..150 {
     heard = List.filled_by(2, i => crowd[..3].map(name => halls[i].hear(name)))
@@ -430,8 +415,9 @@ test "the others are sent the same text whether or not cy has a target" (seed: u
   }
 }
 
-// Seats guests and computers in the temple, in this order, and starts a match.
-fn hall_of(names: Str, take setup: Setup) -> Hall {
+// Seats guests and computers in the temple, in this order, and starts a match. Nobody has read
+// their first screen yet.
+fn hall_at_start(names: Str, take setup: Setup) -> Hall {
   var hall = Hall {}, tx = Tx.for_test()
   seats = names.words().list()
   for name in seats {
@@ -443,7 +429,13 @@ fn hall_of(names: Str, take setup: Setup) -> Hall {
   }
 
   hall.start(edit tx, seats[0], setup)
-  for name in hall.guests.keys() { _ = hall.hear(name) }
+  hall
+}
+
+// The same, with nothing left to read.
+fn hall_of(names: Str, take setup: Setup) -> Hall {
+  var hall = hall_at_start(names, setup)
+  hall.skip_output()
   hall
 }
 
@@ -523,11 +515,11 @@ test "a choice is played once, even if another computer is next" {
   expect heard.count("tilts the floor") == 1 and heard.ends_with("Waiting for easy-2.\n")
 }
 
-test "a computer moves once if someone leaves while it's thinking" {
+test "a computer moves once if someone leaves or hands over while it's thinking" {
   var hall = hall_of("ann hard-1 bob", seeded_setup(1)), tx = Tx.for_test()
   hall.run_out()
   choice = hall.think()
-  hall.type_line("ann", "leave")
+  hall.type_line("ann", each("leave", "handover"))
   if each(false, true) { expect hall.let_computer_move() }
   hall.play_choice(edit tx, "temple", choice)
   while hall.let_computer_move() {}
@@ -616,7 +608,7 @@ fn watch_computers(seed: Int, steps: Int) -> Int {
   var thinking = List<ComputerTurn>(), move_count = 0
   for name in crowd { expect hall.arrive(edit tx, name) }
   for _ in 0..steps {
-    for name in crowd { _ = hall.hear(name) }
+    hall.skip_output()
     actor = crowd[rng.below(3)]
     match rng.below(12) {
       0..=1 => if hall.take_computer_turn() is some(turn) { thinking.push(turn) }
@@ -684,7 +676,7 @@ test "a computer plays on with the score and the targets that it's handed" {
   expect view.floor == sketch(wedge_floor) and view.bag == letters("EILNORS")
   expect view.targets == parse_words("CAT OIL LION STONE")
 
-  for name in ["ann", "bob"] { _ = hall.hear(name) }
+  hall.skip_output()
   hall.type_line("ann", "handover")
   expect hall.let_computer_move() and not hall.let_computer_move()
   heard = hall.hear("bob")
@@ -707,18 +699,6 @@ test "a computer isn't put out for the time or the miss of the player whose seat
   // bob's own miss still stands.
   hall.run_out()
   expect hall.hear("bob").ends_with("bob ran out of time.\nbob leaves temple.\n")
-}
-
-test "a computer moves once if someone hands over while it's thinking" {
-  var hall = hall_of("ann hard-1 bob", seeded_setup(1)), tx = Tx.for_test()
-  hall.run_out()
-  choice = hall.think()
-  hall.type_line("ann", "handover")
-  if each(false, true) { expect hall.let_computer_move() }
-  hall.play_choice(edit tx, "temple", choice)
-  while hall.let_computer_move() {}
-  heard = hall.hear("bob")
-  expect heard.count("tilts the floor") == 1 and mover_is_reader(heard)
 }
 
 test "no computer moves once the last person has handed over" {
@@ -773,7 +753,7 @@ fn hall_with_last_targets(has_cy: Bool) -> Hall {
 fn hall_where_ann_has_no_targets(has_cy: Bool = false) -> Hall {
   var hall = hall_with_last_targets(has_cy)
   hall.type_line("ann", "drop T g1 left")
-  for name in hall.guests.keys() { _ = hall.hear(name) }
+  hall.skip_output()
   hall
 }
 
