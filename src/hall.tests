@@ -97,6 +97,17 @@ test "a match that ends because the deck has run out doesn't blame the tiles" {
   expect hall.hear("bob").contains("\nNobody has a target left. ann wins!\n")
 }
 
+test "a target that a wedge keeps from ever reading isn't replaced" {
+  hands = ["TIN OIL LION LINER", "ORE SIR ROSE SNORE"]
+  var hall = hall_of("ann bob", dealing_of(". .#...# .# . . .#...#T", "ADEEGILNORS", hands, "DOG"))
+  hall.type_line("ann", "wedge g6 left")
+  heard = hall.hear("ann")
+  expect heard.contains("[T]|") and not heard.contains("can't spell")
+  expect heard.ends_with(
+    "\nYour targets: TIN (3)  OIL (3)  LION (6)  LINER (10)\nWaiting for bob.\n"
+  )
+}
+
 // Lets the turn in the temple run out.
 fn Hall.run_out(edit self) {
   var tx = Tx.for_test()

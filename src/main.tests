@@ -1,6 +1,6 @@
 // A scene runs the real main on a simulated network and clock. These are about starting and
 // stopping the server, and those in scenes/ are about what players see.
-import server/scenarios { checkpoint, run_command, send_sigterm }
+import server/scenarios { checkpoint, run_command, send_sigterm, start }
 import ./scenes/client { arrive, receive }
 
 const shortest_list =
@@ -21,6 +21,16 @@ test "a shutdown says goodbye, and doesn't wait for an idle guest" with scenario
     expect since.exit_codes() == [0]
     expect checkpoint().at - since.at < 1000
     expect receive("ann") == "The temple is closing. Goodbye.\n"
+  })
+}
+
+test "the host is told how many words were read, and how many lines were skipped" with scenarios {
+  list = "{shortest_list}\nSTARE\nox\nlabyrinth\n\n"
+  scenarios.run(main, autostart: false, files: [("words.txt", list)], () => {
+    since = checkpoint()
+    start(["--listen", "127.0.0.1:8090", "--words", "words.txt"])
+    expect since.log_lines().has("read 16 words, and skipped 2 lines")
+    arrive("ann")
   })
 }
 

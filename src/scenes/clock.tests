@@ -5,9 +5,10 @@ import server/scenarios { move_clock, wait }
 import /src/game
 import /src/main { with_server }
 import /src/onlooker
+import /src/sample { sample_file }
 import ./client {
-  arrive, expect_miss, gather, move_prompt, mover_on, now, receive, send, some_move, start_match,
-  timed,
+  arrive, expect_miss, gather, move_prompt, mover_on, movers_in, now, receive, send, some_move,
+  start_match, timed,
 }
 
 fn expect_limit_is_told(seconds: Int) {
@@ -161,6 +162,22 @@ test "misses that aren't in a row, or in one match, put nobody out" with scenari
     expect next.text.ends_with("Waiting for bob.\n")
     missed = expect_miss("ann", "bob", next.at + 2s)
     expect missed.text.contains("|    bob 0\n") and missed.text.ends_with(move_prompt)
+  })
+}
+
+test "neither a hint nor trying a move wipes a miss" with scenarios {
+  with_server(words: sample_file, turn_seconds: 2, () => {
+    gather("temple", ["ann"])
+    start = timed(send("ann", "bot hard\nstart\n"))
+    missed = expect_miss("ann", "ann", start.at + 2s)
+    expect movers_in(missed.text) == ["hard-1"]
+    expect missed.text.contains("Round 2 of 15") and missed.text.ends_with(move_prompt)
+
+    expect send("ann", "hint\n").starts_with("Try ")
+    expect send("ann", "try {some_move(missed.text)}").ends_with("Nothing has moved.\n")
+    expect expect_miss("ann", "ann", missed.at + 2s).text
+      == "ann ran out of time.\nann leaves temple.\n"
+    expect send("ann", "hint\n") == "You aren't in a room. Type join.\n"
   })
 }
 

@@ -2,7 +2,13 @@
 import tasks
 import server/scenarios { close, wait, write_bytes }
 import /src/main { with_server }
+import /src/sample { sample_file }
 import ./client { arrive, gather, receive, send, welcome }
+
+// What `rooms` says of 20 rooms in a row, each with its one guest.
+fn twenty_rooms_from(first: Int) -> Text {
+  List.filled_by(20, i => "r{first + i}: g{first + i}\n").join("")
+}
 
 test "a guest is asked for a name until they give a good one that's free" with scenarios {
   with_server(() => {
@@ -14,6 +20,22 @@ test "a guest is asked for a name until they give a good one that's free" with s
     }
 
     expect send("b", "abcdefghijklmnop\n").starts_with("Hello, abcdefghijklmnop.")
+  })
+}
+
+test "a guest may have a command's name, and a room's name is as strict as theirs" with scenarios {
+  with_server(words: sample_file, () => {
+    for name in ["quit", "help"] {
+      expect send(name, "{name}\n")
+        == "{welcome}Hello, {name}. Type join to find a match, or help for the rules.\n"
+    }
+
+    for bad in ["abcdefghijklmnopq", "easy-1"] {
+      expect send("help", "join {bad}\n") == "A room's name is 1 to 16 letters or digits.\n"
+    }
+
+    expect send("help", "join ABCDEFGHIJKLMNOP\n")
+      .starts_with("help joins abcdefghijklmnop. Here: help.")
   })
 }
 
@@ -68,6 +90,15 @@ test "a bad line gets advice, and the guest stays connected" with scenarios {
   })
 }
 
+test "a line may have 256 bytes before its newline, and no more" with scenarios {
+  with_server(words: sample_file, () => {
+    gather("temple", ["ann"])
+    expect send("ann", "{"rooms".pad_end(256)}\n") == "temple: ann\n"
+    expect send("ann", "{"rooms".pad_end(257)}\n") == "That line is too long.\n"
+    expect send("ann", "rooms\n") == "temple: ann\n"
+  })
+}
+
 test "help explains computers and hints" with scenarios {
   with_server(() => {
     arrive("ann")
@@ -105,6 +136,17 @@ test "guests join and leave rooms, and an empty room closes" with scenarios {
     expect receive("bob") == "ann leaves temple.\n"
     expect send("bob", "leave\nrooms\n") == "bob leaves temple.\ncrypt: cy\n"
     expect receive("cy") == ""
+  })
+}
+
+test "the first 20 rooms that have a free seat are listed, by name" with scenarios {
+  with_server(words: sample_file, () => {
+    for number in reverse 10..30 { gather("r{number}", ["g{number}"]) }
+    expect send("g29", "rooms\n") == twenty_rooms_from(10)
+    gather("r30", ["g30"])
+    expect send("g29", "rooms\n") == "{twenty_rooms_from(10)}and 1 more\n"
+    _ = send("g10", "bot\n".repeat(3))
+    expect send("g29", "rooms\n") == twenty_rooms_from(11)
   })
 }
 

@@ -1,10 +1,11 @@
 // Starting a match among people, playing it and leaving it.
 import tasks
-import server/scenarios { close }
+import server/scenarios { close, write_bytes }
 import /src/main { with_server }
 import /src/onlooker
+import /src/sample { sample_file }
 import /src/word
-import ./client { arrive, bot_advice, gather, move_prompt, receive, send, some_move }
+import ./client { arrive, bot_advice, gather, move_prompt, receive, send, some_move, start_match }
 
 test "two players play a match to its end, and the other goes first in the next" with scenarios {
   with_server(() => {
@@ -66,6 +67,44 @@ test "a match goes on when a player hangs up, and the last one left wins" with s
     expect send("cy", "look\n").ends_with("Waiting for bob.\n")
     expect send("cy", "leave\n") == "cy leaves temple.\n"
     expect receive("bob").contains("Only one player is left. bob wins!")
+  })
+}
+
+test "a move that's sent after quit isn't made" with scenarios {
+  with_server(words: sample_file, () => {
+    screen = start_match("temple", ["ann", "bob"]).text
+    _ = receive("bob")
+    reply = write_bytes("ann", "quit\n{some_move(screen)}", 1s)
+    expect reply.bytes() == "Goodbye.\n" and reply.is_closed()
+
+    heard = receive("bob")
+    lines = heard.lines()
+    expect lines[0] == "ann leaves temple."
+
+    // The floor is as it was, and only the notes beside it differ.
+    expect lines[1..11].map(line => line.first_bytes(24))
+      == screen.lines()[2..12].map(line => line.first_bytes(24))
+    expect lines[11..]
+      == ["Only one player is left. bob wins!", "Type start for another match, or leave."]
+  })
+}
+
+test "the first of those who finish a match goes last, even if the first player left"
+    with scenarios {
+  with_server(words: sample_file, () => {
+    _ = start_match("temple", ["ann", "bob", "cy"])
+    _ = send("ann", "leave\n")
+    var turns = 0, screen = receive("bob")
+    while not screen.contains("Type start for another match") {
+      expect turns < 30 and screen.ends_with(move_prompt)
+      _ = send(["bob", "cy"][turns % 2], some_move(screen))
+      turns += 1
+      screen = receive(["bob", "cy"][turns % 2])
+    }
+
+    expect send("ann", "rooms\n") == "temple: cy, bob\n"
+    expect send("ann", "join\n") == "ann joins temple. Here: cy, bob, ann. Type start to play.\n"
+    expect send("ann", "start\n").ends_with("Waiting for cy.\n")
   })
 }
 
