@@ -3,36 +3,13 @@
 import asyncio
 import os
 import re
-import subprocess
 import time
+
+from harness import arrive, read_until, serve, some_drop
 
 ROOM_COUNT = int(os.environ.get("ROOM_COUNT", 200))
 WORDS = "ant art ear eat net rat sea ten east nest rest star earns stare tears treat"
-PORT = int(os.environ["PORT"])
 SCREEN_END = r"^(Your turn|Waiting for \w+\.$)"
-
-
-async def read_until(reader, pattern):
-    text = ""
-    while True:
-        line = (await reader.readline()).decode()
-        assert line, f"the server hung up after:\n{text}"
-        text += line
-        if re.search(pattern, line):
-            return text
-
-
-async def arrive(name, room):
-    reader, writer = await asyncio.open_connection("127.0.0.1", PORT)
-    writer.write(f"{name}\njoin {room}\n".encode())
-    await read_until(reader, f"^{name} joins")
-    return reader, writer
-
-
-def some_drop(screen):
-    letter = re.search(r"^Bag: ([A-Z])", screen, re.M)[1]
-    top_row = re.search(r"^1 \|(.{21})\|", screen, re.M)[1]
-    return f"drop {letter} {'abcdefg'[top_row.index('.') // 3]}1 down\n"
 
 
 async def race(number, reader, writer):
@@ -71,19 +48,7 @@ async def crowd():
             writer.close()
 
 
-def main():
-    with open("words.txt", "w") as words:
-        print(WORDS.replace(" ", "\n"), file=words)
+with open("words.txt", "w") as words:
+    print(WORDS.replace(" ", "\n"), file=words)
 
-    command = [os.environ["PROGRAM"], "--listen", f"127.0.0.1:{PORT}", "--words", "words.txt"]
-    server = subprocess.Popen(command + ["--turn-seconds", "1"], stdout=subprocess.PIPE)
-    try:
-        assert server.stdout.readline().startswith(b"listening on")
-        asyncio.run(asyncio.wait_for(crowd(), timeout=50))
-        server.terminate()
-        assert server.wait(timeout=10) == 0
-    finally:
-        server.kill()
-
-
-main()
+serve(crowd, "words.txt", "--turn-seconds", "1", timeout=50)

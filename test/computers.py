@@ -3,31 +3,20 @@
 import asyncio
 import os
 import re
-import subprocess
 import time
+
+from harness import arrive, connect, read_until, serve, some_drop
 
 MATCH_COUNT = 200
 BUSY_ROOM_COUNT = int(os.environ.get("ROOM_COUNT", 25))
 HINT_FLOOD_COUNT = int(os.environ.get("FLOOD_COUNT", 5))
-PORT = int(os.environ["PORT"])
 WORDS = os.path.join(os.path.dirname(os.path.abspath(__file__)), "..", "words.txt")
 PROMPT = r"^(Your turn|Type start for another)"
 
 
-async def read_until(reader, pattern):
-    text = ""
-    while True:
-        line = (await reader.readline()).decode()
-        assert line, f"the server hung up after:\n{text}"
-        text += line
-        if re.search(pattern, line):
-            return text
-
-
-async def arrive(name, levels):
+async def open_room(name, levels):
     """Opens a room named after the guest, with a computer of each of these levels."""
-    reader, writer = await asyncio.open_connection("127.0.0.1", PORT)
-    writer.write(f"{name}\njoin {name}\n".encode())
+    reader, writer = await arrive(name, name)
     await read_until(reader, "^Type bot")
     for level in levels:
         writer.write(f"bot {level}\n".encode())
@@ -37,7 +26,7 @@ async def arrive(name, levels):
 
 async def follow_hints(name, match_count):
     """Returns this guest's score and easy-1's in each match. They take turns to go first."""
-    reader, writer = await arrive(name, ["easy"])
+    reader, writer = await open_room(name, ["easy"])
     scores = []
     for number in range(match_count):
         writer.write(b"start\n")
@@ -64,13 +53,6 @@ async def hints_beat_easy():
     assert wins >= 134 and average >= 12
 
 
-def some_drop(screen):
-    letter = re.findall(r"^Bag: ([A-Z])", screen, re.M)[-1]
-    squares = "".join(re.findall(r"^\d \|(.{21})\|", screen, re.M)[-7:])
-    row, column = divmod(squares.index(".") // 3, 7)
-    return f"drop {letter} {'abcdefg'[column]}{row + 1} down\n"
-
-
 async def move_at_once(reader, writer):
     """Plays a match to its result, and returns the longest wait for a move."""
     writer.write(b"start\n")
@@ -87,14 +69,14 @@ async def move_at_once(reader, writer):
 
 
 async def flood_hints(name):
-    reader, writer = await arrive(name, ["easy"])
+    reader, writer = await open_room(name, ["easy"])
     while True:
         writer.write(b"start\n" + b"hint\n" * 50 + f"leave\njoin {name}\nbot\n".encode())
         await read_until(reader, "Type start to play")
 
 
 async def list_rooms(waits):
-    reader, writer = await asyncio.open_connection("127.0.0.1", PORT)
+    reader, writer = await connect()
     writer.write(b"watcher\n")
     await read_until(reader, "^Hello")
     while True:
@@ -106,7 +88,7 @@ async def list_rooms(waits):
 
 
 async def computers_hold_nobody_up():
-    rooms = [await arrive(f"bob{i}", ["hard"] * 3) for i in range(BUSY_ROOM_COUNT)]
+    rooms = [await open_room(f"bob{i}", ["hard"] * 3) for i in range(BUSY_ROOM_COUNT)]
     waits = []
     others = [list_rooms(waits)] + [flood_hints(f"cy{i}") for i in range(HINT_FLOOD_COUNT)]
     others = [asyncio.ensure_future(other) for other in others]
@@ -118,17 +100,5 @@ async def computers_hold_nobody_up():
     assert longest < 1 and max(waits) < 1
 
 
-def serve(scenario, turn_seconds):
-    command = [os.environ["PROGRAM"], "--listen", f"127.0.0.1:{PORT}", "--words", WORDS]
-    server = subprocess.Popen(command + ["--turn-seconds", turn_seconds], stdout=subprocess.PIPE)
-    try:
-        assert server.stdout.readline().startswith(b"listening on")
-        asyncio.run(asyncio.wait_for(scenario(), timeout=120))
-        server.terminate()
-        assert server.wait(timeout=10) == 0
-    finally:
-        server.kill()
-
-
-serve(hints_beat_easy, "120")
-serve(computers_hold_nobody_up, "1")
+serve(hints_beat_easy, WORDS, "--turn-seconds", "120", timeout=120)
+serve(computers_hold_nobody_up, WORDS, "--turn-seconds", "1", timeout=120)
