@@ -7,6 +7,18 @@ import /src/sample { sample_file }
 import /src/word
 import ./client { arrive, bot_advice, gather, move_prompt, receive, send, some_move, start_match }
 
+// Has two players take turns until their match ends. The first has yet to read their screen.
+fn play_out(first: Str, second: Str) {
+  names = [first, second]
+  var turns = 0, screen = receive(first)
+  while not screen.contains("Type start for another match") {
+    expect turns < 30 and screen.ends_with(move_prompt)
+    _ = send(names[turns % 2], some_move(screen))
+    turns += 1
+    screen = receive(names[turns % 2])
+  }
+}
+
 test "two players play a match to its end, and the other goes first in the next" with scenarios {
   with_server(() => {
     gather("temple", ["ann"])
@@ -18,14 +30,7 @@ test "two players play a match to its end, and the other goes first in the next"
     arrive("cy")
     expect send("cy", "join\n")
       == "A match is on in that room. Type join and a new room name to open another.\n"
-    var turns = 0, screen = receive("ann")
-    while not screen.contains("Type start for another match") {
-      expect turns < 30 and screen.contains("Your turn")
-      _ = send(["ann", "bob"][turns % 2], some_move(screen))
-      turns += 1
-      screen = receive(["ann", "bob"][turns % 2])
-    }
-
+    play_out("ann", "bob")
     expect receive("cy") == ""
     expect send("ann", "start\n").ends_with("Waiting for bob.\n")
   })
@@ -94,14 +99,7 @@ test "the first of those who finish a match goes last, even if the first player 
   with_server(words: sample_file, () => {
     _ = start_match("temple", ["ann", "bob", "cy"])
     _ = send("ann", "leave\n")
-    var turns = 0, screen = receive("bob")
-    while not screen.contains("Type start for another match") {
-      expect turns < 30 and screen.ends_with(move_prompt)
-      _ = send(["bob", "cy"][turns % 2], some_move(screen))
-      turns += 1
-      screen = receive(["bob", "cy"][turns % 2])
-    }
-
+    play_out("bob", "cy")
     expect send("ann", "rooms\n") == "temple: cy, bob\n"
     expect send("ann", "join\n") == "ann joins temple. Here: cy, bob, ann. Type start to play.\n"
     expect send("ann", "start\n").ends_with("Waiting for cy.\n")
