@@ -32,6 +32,10 @@ spec fn has_person(names: [Text]) -> Bool {
   any name in names { is_person(name) }
 }
 
+spec fn has_other_person(names: [Text], besides: Str) -> Bool {
+  any name in names { name != besides and is_person(name) }
+}
+
 pub data Message { to: Text, text: Text }
 
 // One message for each of these names, and none for anyone else.
@@ -59,6 +63,11 @@ spec fn Room.keeps(self, current: Game) -> Bool {
 // If it's a person's turn, it's timed from this moment.
 spec fn Room.is_timed_from(self, began: MonotonicTime?) -> Bool {
   if @game is some(current) and is_person(current.mover()) { @turn_began == began }
+}
+
+// There's a moment to time the turn from, unless the turn needs no clock.
+spec fn can_be_timed(current: Game, began: MonotonicTime?) -> Bool {
+  began is not none or current.ending() is not none or not is_person(current.mover())
 }
 
 pub fn Room.new() -> Room { Room {} }
@@ -111,11 +120,45 @@ pub fn Room.dismiss(edit self, name: Str) fails Mistake {
   @members.retain(each => each != name)
 }
 
-// Returns what those who stay are shown of their match, if one was on. The computers go with the
-// last person, and so does the match.
+// Every way of going from a room ends here, with those who stay and what's left of their match.
+// Returns what they're shown of it.
+fn Room.go_on_with(
+  edit self,
+  staying: [Text],
+  take remaining: Game?,
+  began: MonotonicTime?,
+) -> List<Message> {
+  proved require can_sit_together(staying)
+  proved require if remaining is some(current) {
+    current.names() == staying and can_be_timed(current, began)
+  }
+
+  claim every each: Text {
+    @members.has(each) == (has_person(staying) and staying.has(each))
+  }
+
+  claim never panics
+
+  // Computers never play by themselves, so they and the match go with the last person.
+  if not staying.any(each => is_person(each)) {
+    self = Room {}
+    return []
+  }
+
+  current = take remaining else {
+    self = Room { members: staying }
+    return []
+  }
+
+  messages = screens(staying, current)
+  self = settled(staying, current, began)
+  messages
+}
+
+// Returns what those who stay are shown of their match, if one was on.
 pub fn Room.leave(edit self, name: Str, now: MonotonicTime) -> List<Message> {
   require @members.has(name)
-  spec stays_open = any each in (old @members) { each != name and is_person(each) }
+  spec stays_open = has_other_person(old @members, name)
   claim every each: Text {
     @members.has(each) == (stays_open and (old @members).has(each) and each != name)
   }
@@ -134,20 +177,10 @@ pub fn Room.leave(edit self, name: Str, now: MonotonicTime) -> List<Message> {
 
   var staying = copy @members
   _ = staying.remove(staying.find(name) else panic("they're a member"))
-  if not staying.any(each => is_person(each)) {
-    self = Room {}
-    return []
-  }
-
-  before = @game else {
-    @members = staying
-    return []
-  }
-
-  current = before.without(name)
-  messages = screens(staying, current)
-  self = settled(staying, current, if before.mover() == name { now } else { @turn_began })
-  messages
+  prove every each: Text { staying.has(each) == (@members.has(each) and each != name) }
+  before = @game else return @go_on_with(staying, none, none)
+  began: MonotonicTime? = if before.mover() == name { now } else { @turn_began }
+  @go_on_with(staying, before.without(name), began)
 }
 
 // The computer that takes a seat, and what those who stay are shown of their match.
@@ -157,7 +190,7 @@ pub data Handover { successor: Text, screens: List<Message> }
 // computers and the match go instead.
 pub fn Room.hand_over(edit self, name: Str, level: Level) -> Handover? fails Mistake {
   require @members.has(name)
-  spec stays_open = any each in (old @members) { each != name and is_person(each) }
+  spec stays_open = has_other_person(old @members, name)
   claim succeeds == (old @game is not none)
   claim never panics
   claim if fails { identical(self, old self) }
@@ -183,16 +216,10 @@ pub fn Room.hand_over(edit self, name: Str, level: Level) -> Handover? fails Mis
   }
 
   successor = computer.new_name(level, @members)
-  current = @current_game().handed_over(name, successor)
-  members = @members.map(each => if each == name { successor } else { each })
-  if not members.any(each => is_person(each)) {
-    self = Room {}
-    return none
-  }
-
-  messages = screens(members, current)
-  self = settled(members, current, @turn_began)
-  Handover { successor, screens: messages }
+  remaining = @current_game().handed_over(name, successor)
+  staying = @members.map(each => if each == name { successor } else { each })
+  messages = @go_on_with(staying, remaining, @turn_began)
+  if @members.is_empty() { none } else { Handover { successor, screens: messages } }
 }
 
 pub fn Room.start(edit self, take setup: Setup, now: MonotonicTime) -> List<Message> fails Mistake {
@@ -422,7 +449,7 @@ fn news(members: [Text], before: Game, mover: Str, move: Move, turn: Turn) -> Li
 
 fn settled(members: [Text], take current: Game, began: MonotonicTime?) -> Room {
   proved require can_sit_together(members) and has_person(members) and current.names() == members
-  proved require began is not none or current.ending() is not none or not is_person(current.mover())
+  proved require can_be_timed(current, began)
   claim result.keeps(old current) and result.is_timed_from(began)
 
   if current.ending() is not none { return Room { members: members[1..] + members[..1] } }

@@ -157,7 +157,7 @@ pub proof fn leaving_keeps_secrets(a: Room, b: Room, viewer: Str, leaver: Str, n
       and outcome(a, leaver, :leave(now)) returns one
       and outcome(b, leaver, :leave(now)) returns other {
     game.departures_agree(x, y, viewer, leaver)
-    prove any each in a.members { each != leaver and is_person(each) }
+    prove has_other_person(a.members, leaver)
     next_x = x.without(leaver)
     next_y = y.without(leaver)
     prove one.after.keeps(next_x) and are_screens(one.sent, next_x)
