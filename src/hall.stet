@@ -6,7 +6,7 @@ import ./command { Command, Mistake }
 import ./computer { Level, is_person }
 import ./game { min_players }
 import ./name { Name }
-import ./room { Message, Room }
+import ./room { Handover, Message, Room }
 import ./screen
 import ./setup { Setup }
 import ./strategy { Choice, Position }
@@ -93,7 +93,7 @@ pub fn Hall.obey(edit self, edit tx: Tx, name: Str, order: Command, words: WordL
     :rooms => @tell(edit tx, name, @room_list())
     :join(room) => @join(edit tx, name, room)
     :leave => @leave(edit tx, name, @room_of(name))
-    :handover(level) => @hand_over(edit tx, name, level)
+    :handover(level) => @hand_over(edit tx, name, @room_of(name), level)
     :bot(level) => {
       room = @room_of(name)
       seated = @rooms.at_to_edit(room).seat_computer(level)
@@ -102,7 +102,7 @@ pub fn Hall.obey(edit self, edit tx: Tx, name: Str, order: Command, words: WordL
     :dismiss(dismissed) => {
       room = @room_of(name)
       @rooms.at_to_edit(room).dismiss(dismissed)
-      @announce_leaving(edit tx, dismissed, room)
+      @tell_room(edit tx, room, leaving_line(dismissed, room))
     }
     :start => {
       var rng = random.new(Random.bytes(8).load_le64(0))
@@ -192,33 +192,38 @@ fn Hall.announce_joining(edit self, edit tx: Tx, name: Str, room_name: Str) {
   @tell_room(edit tx, room_name, "{name} joins {room_name}. Here: {members.join(", ")}. {advice}")
 }
 
-fn Hall.announce_leaving(edit self, edit tx: Tx, name: Str, room_name: Str) {
-  @tell_room(edit tx, room_name, "{name} leaves {room_name}.")
-}
+fn leaving_line(name: Str, room_name: Str) -> Text { "{name} leaves {room_name}." }
 
 fn Hall.leave(edit self, edit tx: Tx, name: Str, room_name: Str) {
-  @announce_leaving(edit tx, name, room_name)
-  messages = @rooms.at_to_edit(room_name).leave(name, Clock.monotonic())
-  @finish_leaving(edit tx, name, room_name, messages)
+  screens = @rooms.at_to_edit(room_name).leave(name, Clock.monotonic())
+  @see_off(edit tx, name, room_name, [], screens)
 }
 
-fn Hall.hand_over(edit self, edit tx: Tx, name: Str, level: Level) {
-  room_name = @room_of(name)
-  var room = copy @rooms.at(room_name)
-  (news, screens): (Text, List<Message>) = match room.hand_over(name, level) {
-    some(handover) => ("{name} hands the seat to {handover.successor}.", handover.screens)
+fn Hall.hand_over(edit self, edit tx: Tx, name: Str, room_name: Str, level: Level) {
+  handover = @rooms.at_to_edit(room_name).hand_over(name, level)
+  (news, screens): (Text, List<Message>) = match take handover {
+    some(Handover { successor, screens }) => ("{name} hands the seat to {successor}.", screens)
     none => ("No other person is here, so the match ends.", [])
   }
 
-  // The room is told as it was, so that the one who goes reads this too.
-  @tell_room(edit tx, room_name, news)
-  @announce_leaving(edit tx, name, room_name)
-  @rooms.put(room_name, room)
-  @finish_leaving(edit tx, name, room_name, screens)
+  @see_off(edit tx, name, room_name, [news], screens)
 }
 
-// The room has let this guest go, and `screens` are for those who stay.
-fn Hall.finish_leaving(edit self, edit tx: Tx, name: Str, room_name: Str, screens: [Message]) {
+// The room has just let this guest go. They and those who stay read any `news`, and then that
+// they leave. `screens` are only for those who stay.
+fn Hall.see_off(
+  edit self,
+  edit tx: Tx,
+  name: Str,
+  room_name: Str,
+  news: [Text],
+  screens: [Message],
+) {
+  for line in news + [leaving_line(name, room_name)] {
+    @tell(edit tx, name, line)
+    @tell_room(edit tx, room_name, line)
+  }
+
   @guests.at_to_edit(name).room = none
   if @rooms.at(room_name).members.is_empty() { @rooms.remove(room_name) }
   @show_turn(edit tx, room_name, screens)
