@@ -5,6 +5,7 @@ import tasks
 import ./command { Command, Mistake }
 import ./computer { Level, is_person }
 import ./game { min_players }
+import ./move { Move }
 import ./name { Name }
 import ./room { Handover, Message, Room }
 import ./screen
@@ -27,7 +28,7 @@ pub const computer_to_move = tasks.Notify.new()
 // What a guest has yet to be sent. If `is_last` is set, their connection ends after that.
 pub data Outbox { text: Text = "", is_last: Bool = false }
 
-type Guest { outbox: Outbox = Outbox {}, room: Text? = none }
+type Guest { outbox: Outbox = Outbox {}, room_name: Text? = none }
 
 pub shared port Shared = SharedState<Hall>
 
@@ -75,8 +76,14 @@ pub fn Hall.arrive(edit self, edit tx: Tx, name: Name) -> Bool {
   true
 }
 
+// The guest departs once their connection has sent this, and ended.
+fn Hall.quit(edit self, edit tx: Tx, name: Str) {
+  @tell(edit tx, name, "Goodbye.")
+  @guests.at_to_edit(name).outbox.is_last = true
+}
+
 pub fn Hall.depart(edit self, edit tx: Tx, name: Str) {
-  if @guests.at(name).room is some(room) { @leave(edit tx, name, room) }
+  if @guests.at(name).room_name is some(room_name) { @leave(edit tx, name, room_name) }
   @guests.remove(name)
 }
 
@@ -86,43 +93,25 @@ pub fn Hall.obey(edit self, edit tx: Tx, name: Str, order: Command, words: WordL
     fails Mistake {
   match order {
     :help => @tell(edit tx, name, command.help(@turn_seconds))
-    :quit => {
-      @tell(edit tx, name, "Goodbye.")
-      @guests.at_to_edit(name).outbox.is_last = true
-    }
+    :quit => @quit(edit tx, name)
     :rooms => @tell(edit tx, name, @room_list())
-    :join(room) => @join(edit tx, name, room)
-    :leave => @leave(edit tx, name, @room_of(name))
-    :handover(level) => @hand_over(edit tx, name, @room_of(name), level)
-    :bot(level) => {
-      room = @room_of(name)
-      seated = @rooms.at_to_edit(room).seat_computer(level)
-      @announce_joining(edit tx, seated, room)
-    }
-    :dismiss(dismissed) => {
-      room = @room_of(name)
-      @rooms.at_to_edit(room).dismiss(dismissed)
-      @tell_room(edit tx, room, leaving_line(dismissed, room))
-    }
-    :start => {
-      var rng = random.new(Random.bytes(8).load_le64(0))
-      @start(edit tx, name, Setup.random(words, edit rng))
-    }
-    :look => @tell(edit tx, name, @rooms.at(@room_of(name)).look(name))
+    :join(room_name) => @join(edit tx, name, room_name)
+    :leave => @leave(edit tx, name, @room_name_of(name))
+    :handover(level) => @hand_over(edit tx, name, @room_name_of(name), level)
+    :bot(level) => @seat_computer(edit tx, @room_name_of(name), level)
+    :dismiss(dismissed) => @dismiss(edit tx, @room_name_of(name), dismissed)
+    :start => @start(edit tx, name, fresh_setup(words))
+    :look => @tell(edit tx, name, @room_of(name).look(name))
     :hint => return @hint_position(name)
-    :play(move) => {
-      room = @room_of(name)
-      messages = @rooms.at_to_edit(room).play(name, move, Clock.monotonic())
-      @show_turn(edit tx, room, messages)
-    }
-    :preview(move) => @tell(edit tx, name, @rooms.at(@room_of(name)).preview(name, move))
+    :play(move) => @play(edit tx, name, move)
+    :preview(move) => @tell(edit tx, name, @room_of(name).preview(name, move))
   }
 
   none
 }
 
 fn Hall.hint_position(self, name: Str) -> Position fails Mistake {
-  @rooms.at(@room_of(name)).hint_position(name)
+  @room_of(name).hint_position(name)
 }
 
 // The guest's turn may have run out since they asked. Returns false, and tells them nothing, if
@@ -133,9 +122,11 @@ pub fn Hall.give_hint(edit self, edit tx: Tx, name: Str, choice: Choice) -> Bool
   true
 }
 
-fn Hall.room_of(self, name: Str) -> Text {
-  @guests.at(name).room else fail Mistake { advice: "You aren't in a room. Type join." }
+fn Hall.room_name_of(self, name: Str) -> Text {
+  @guests.at(name).room_name else fail Mistake { advice: "You aren't in a room. Type join." }
 }
+
+fn Hall.room_of(self, name: Str) -> read Room { @rooms.at(@room_name_of(name)) }
 
 fn Hall.tell_room(edit self, edit tx: Tx, room_name: Str, lines: Str) {
   @deliver(edit tx, @rooms.at(room_name).members.map(to => Message { to, text: lines }))
@@ -172,13 +163,18 @@ fn Hall.room_list(self) -> Text {
 }
 
 fn Hall.join(edit self, edit tx: Tx, name: Str, room_name: Name) {
-  if @guests.at(name).room is some(current) {
+  if @guests.at(name).room_name is some(current) {
     fail Mistake { advice: "You're in {current} already. Type leave first." }
   }
 
   @rooms.get_or_insert(room_name, Room()).join(name)
-  @guests.at_to_edit(name).room = room_name
+  @guests.at_to_edit(name).room_name = room_name
   @announce_joining(edit tx, name, room_name)
+}
+
+fn Hall.seat_computer(edit self, edit tx: Tx, room_name: Str, level: Level) {
+  seated = @rooms.at_to_edit(room_name).seat_computer(level)
+  @announce_joining(edit tx, seated, room_name)
 }
 
 fn Hall.announce_joining(edit self, edit tx: Tx, name: Str, room_name: Str) {
@@ -193,6 +189,11 @@ fn Hall.announce_joining(edit self, edit tx: Tx, name: Str, room_name: Str) {
 }
 
 fn leaving_line(name: Str, room_name: Str) -> Text { "{name} leaves {room_name}." }
+
+fn Hall.dismiss(edit self, edit tx: Tx, room_name: Str, dismissed: Str) {
+  @rooms.at_to_edit(room_name).dismiss(dismissed)
+  @tell_room(edit tx, room_name, leaving_line(dismissed, room_name))
+}
 
 fn Hall.leave(edit self, edit tx: Tx, name: Str, room_name: Str) {
   screens = @rooms.at_to_edit(room_name).leave(name, Clock.monotonic())
@@ -224,13 +225,19 @@ fn Hall.see_off(
     @tell_room(edit tx, room_name, line)
   }
 
-  @guests.at_to_edit(name).room = none
+  @guests.at_to_edit(name).room_name = none
   if @rooms.at(room_name).members.is_empty() { @rooms.remove(room_name) }
   @show_turn(edit tx, room_name, screens)
 }
 
+// This seed is the only one that comes from outside the program.
+fn fresh_setup(words: WordList) -> Setup {
+  var rng = random.new(Random.bytes(8).load_le64(0))
+  Setup.random(words, edit rng)
+}
+
 fn Hall.start(edit self, edit tx: Tx, name: Str, take setup: Setup) {
-  room_name = @room_of(name)
+  room_name = @room_name_of(name)
   messages = @rooms.at_to_edit(room_name).start(setup, Clock.monotonic())
   @tell_room(
     edit tx,
@@ -240,13 +247,19 @@ fn Hall.start(edit self, edit tx: Tx, name: Str, take setup: Setup) {
   @show_turn(edit tx, room_name, messages)
 }
 
-pub data ComputerTurn { room: Text, position: Position }
+fn Hall.play(edit self, edit tx: Tx, name: Str, move: Move) {
+  room_name = @room_name_of(name)
+  messages = @rooms.at_to_edit(room_name).play(name, move, Clock.monotonic())
+  @show_turn(edit tx, room_name, messages)
+}
+
+pub data ComputerTurn { room_name: Text, position: Position }
 
 // Takes the turn that has waited longest for a computer to think about it.
 pub fn Hall.take_computer_turn(edit self) -> ComputerTurn? {
-  room = try @computer_turns.pop_front()
-  position = @rooms.at(room).computer_position() else panic("it's a computer's turn there")
-  ComputerTurn { room, position }
+  room_name = try @computer_turns.pop_front()
+  position = @rooms.at(room_name).computer_position() else panic("it's a computer's turn there")
+  ComputerTurn { room_name, position }
 }
 
 // Does nothing if the room has closed or changed since its turn was taken. If a computer still has

@@ -2,7 +2,6 @@ import ./onlooker { read_view, words_in }
 import ./sample { sample_list }
 import ./sketch { letters, parse_words, sketch }
 import ./test_player
-import ./move { Move }
 
 fn Hall.hear(edit self, name: Str) -> Text { @take_outbox(name).text }
 
@@ -144,7 +143,7 @@ test "a second miss in a row goes just as leaving would have, after the line abo
   }
 
   expect hall.rooms.at("temple") == left.rooms.at("temple")
-  expect hall.guests.at(silent).room is none
+  expect hall.guests.at(silent).room_name is none
 }
 
 test "calling time on a room that has moved on, or has closed, does nothing" {
@@ -230,11 +229,11 @@ test "a newcomer who does what they're told gets a seat, however busy the rooms 
   var line: Text? = each(advised_line(greeting), "rooms", "join crypt", "look", "start", "leave")
   for _ in 0..3 {
     hall.attempt("ann", line else break)
-    if hall.guests.at("ann").room is not none { break }
+    if hall.guests.at("ann").room_name is not none { break }
     line = advised_line(hall.hear("ann"))
   }
 
-  expect hall.guests.at("ann").room is not none
+  expect hall.guests.at("ann").room_name is not none
 }
 
 // What `look` shows the guest, if they're in a match.
@@ -299,7 +298,7 @@ fn is_in_crowd(name: Str) -> Bool { crowd.any(guest => guest == name) }
 fn Hall.expect_rooms_in_order(self) {
   for name in crowd {
     rooms = @rooms.keys_where((_, room) => room.members.has(name))
-    expect rooms.size <= 1 and rooms.first() == @guests.at(name).room
+    expect rooms.size <= 1 and rooms.first() == @guests.at(name).room_name
   }
 
   expect not @rooms.any((_, room) => not room.members.any(member => is_in_crowd(member)))
@@ -317,7 +316,7 @@ fn watch_crowd(seed: Int, steps: Int) -> (Int, Int) {
   var screens = List.filled<Text?>(crowd.size, none)
   for _ in 0..steps {
     actor = rng.below(crowd.size)
-    rooms_before = crowd.map(name => copy hall.guests.at(name).room)
+    rooms_before = crowd.map(name => copy hall.guests.at(name).room_name)
     if rng.below(100) == 0 {
       hall.depart(edit tx, crowd[actor])
       expect hall.arrive(edit tx, crowd[actor])
@@ -326,7 +325,7 @@ fn watch_crowd(seed: Int, steps: Int) -> (Int, Int) {
     }
 
     hall.expect_rooms_in_order()
-    actor_room = rooms_before[actor] else hall.guests.at(crowd[actor]).room
+    actor_room = rooms_before[actor] else hall.guests.at(crowd[actor]).room_name
     hands_before = screens.map(seen => targets_on(seen))
     for guest, name in crowd {
       heard = hall.hear(name)
@@ -470,7 +469,7 @@ fn Hall.think(edit self) -> Choice {
 fn Hall.let_computer_move(edit self) -> Bool {
   var tx = Tx.for_test()
   turn = @take_computer_turn() else return false
-  @play_choice(edit tx, turn.room, turn.position.choose())
+  @play_choice(edit tx, turn.room_name, turn.position.choose())
   true
 }
 
@@ -626,7 +625,7 @@ fn watch_computers(seed: Int, steps: Int) -> Int {
       2..=3 if not thinking.is_empty() => {
         turn = thinking.remove(rng.below(thinking.size))
         before = hall.look(actor)
-        hall.play_choice(edit tx, turn.room, turn.position.choose())
+        hall.play_choice(edit tx, turn.room_name, turn.position.choose())
         heard = hall.hear(actor)
         if before is some(seen) and not heard.is_empty() {
           view = read_view(seen)
@@ -643,9 +642,12 @@ fn watch_computers(seed: Int, steps: Int) -> Int {
         for room in hall.overdue_rooms(Clock.monotonic()) { hall.call_time(edit tx, room) }
       }
       else => {
-        room = copy hall.guests.at(actor).room
+        room = copy hall.guests.at(actor).room_name
         hall.attempt(actor, line_among_computers(hall.look(actor), edit rng), busy_list)
-        hall.expect_seats_as_told(hall.hear(actor), room else hall.guests.at(actor).room else "")
+        hall.expect_seats_as_told(
+          hall.hear(actor),
+          room else hall.guests.at(actor).room_name else "",
+        )
       }
     }
 
@@ -654,7 +656,8 @@ fn watch_computers(seed: Int, steps: Int) -> Int {
     // No computer's turn is forgotten, which would stall its match for good.
     for room in hall.rooms.keys() {
       if hall.rooms.at(room).computer_position() is some(position) {
-        expect hall.computer_turns.has(room) or thinking.has(ComputerTurn { room, position })
+        expect hall.computer_turns.has(room)
+          or thinking.has(ComputerTurn { room_name: room, position })
       }
     }
   }

@@ -21,5 +21,5 @@ pub fn run() {
 fn play(turn: ComputerTurn) {
   // There's no answer only if the server is stopping.
   choice = cores.compute(() => turn.position.choose()) else return
-  shared_state.change(Shared, (state, tx) => state.play_choice(edit tx, turn.room, choice))
+  shared_state.change(Shared, (state, tx) => state.play_choice(edit tx, turn.room_name, choice))
 }

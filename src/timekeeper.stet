@@ -11,7 +11,7 @@ pub fn run() {
   while tasks.sleep(max(time_to_next_deadline(), min_pause)) is :woke {
     now = Clock.monotonic()
     overdue = shared_state.read(Shared, state => state.overdue_rooms(now))
-    _ = tasks.map(overdue, room => call_time(room))
+    _ = tasks.map(overdue, room_name => call_time(room_name))
   }
 }
 
@@ -21,10 +21,10 @@ fn time_to_next_deadline() -> Duration {
 }
 
 // A panic in one room mustn't end the server, or stop the other rooms' clocks.
-fn call_time(room: Str) {
+fn call_time(room_name: Str) {
   tasks.isolated(
-    () => shared_state.change(Shared, (state, tx) => state.call_time(edit tx, room))
+    () => shared_state.change(Shared, (state, tx) => state.call_time(edit tx, room_name))
   ) catch stop {
-    Log.line("couldn't end the turn in {room}: {stop}")
+    Log.line("couldn't end the turn in {room_name}: {stop}")
   }
 }
