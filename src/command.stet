@@ -6,7 +6,10 @@ import ./lane { Letter }
 import ./move { Action, Move }
 import ./name { Name }
 
-pub type Command =
+// The hall carries out an order in one step. A hint takes too long for that.
+pub type Command = order(Order) | hint
+
+pub type Order =
   | help
   | quit
   | rooms
@@ -17,7 +20,6 @@ pub type Command =
   | dismiss(Text)
   | start
   | look
-  | hint
   | play(Move)
   | preview(Move)
 
@@ -98,12 +100,8 @@ fn parse_level(words: [Str]) -> Level {
   }
 }
 
-// Returns none for a blank line.
-pub fn parse(line: [u8]) -> Command? fails Mistake {
-  text = line.lower_ascii().utf8_lossy()
-  words = text.words().list()
+fn parse_order(words: [Str]) -> Order {
   match words {
-    [] => none
     ["help"] => :help
     ["quit"] => :quit
     ["rooms"] => :rooms
@@ -113,12 +111,22 @@ pub fn parse(line: [u8]) -> Command? fails Mistake {
     ["dismiss", ..] => :dismiss(words[1..].join(" "))
     ["start"] => :start
     ["look"] => :look
-    ["hint"] => :hint
     ["drop" | "wedge", ..] => :play(parse_move(words))
     ["try", ..] => :preview(parse_move(words[1..]))
     ["join"] => :join(default_room)
     ["join", room] if Name.of(room) is some(name) => :join(name)
     ["join", ..] => fail Mistake { advice: "A room's name is 1 to 16 letters or digits." }
     else => fail Mistake { advice: "I don't know that command. Type help for the list." }
+  }
+}
+
+// Returns none for a blank line.
+pub fn parse(line: [u8]) -> Command? fails Mistake {
+  text = line.lower_ascii().utf8_lossy()
+  words = text.words().list()
+  match words {
+    [] => none
+    ["hint"] => :hint
+    else => :order(parse_order(words))
   }
 }

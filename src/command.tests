@@ -2,9 +2,9 @@ import ./sketch { square }
 
 test "a move can be typed in either case, with a tilt's name or its initial" {
   dropped = Move { action: :drop('E'), square: square("a7"), direction: :left }
-  expect parse(each("drop e a7 left", " DROP  E\tA7 L ")) == :play(dropped)
+  expect parse(each("drop e a7 left", " DROP  E\tA7 L ")) == :order(:play(dropped))
   expect parse("wedge g1 d")
-    == :play(Move { action: :wedge, square: square("g1"), direction: :down })
+    == :order(:play(Move { action: :wedge, square: square("g1"), direction: :down }))
 }
 
 test "a bad move gets advice on the part that's wrong" {
@@ -33,12 +33,12 @@ test "a full stop is ignored directly after a move's direction, and nowhere else
     "bot hard",
     "handover easy",
   )
-  order = parse(line)
+  plain = parse(line)
   at = each(0..=line.size)
   stop = each(".", "..", " .")
   typed = "{line[..at]}{stop}{line[at..]}"
-  if order is some(:play(_) | :preview(_)) and typed == "{line}." {
-    expect parse(typed) == order
+  if plain is some(:order(:play(_) | :preview(_))) and typed == "{line}." {
+    expect parse(typed) == plain
   } else {
     expect parse(typed) fails Mistake { .. }
   }

@@ -2,7 +2,7 @@
 import random
 import shared_state { KeyQueue, SharedState, Table, Tx, Visitor }
 import tasks
-import ./command { Command, Mistake }
+import ./command { Mistake, Order }
 import ./computer { Level, is_person }
 import ./game { min_players }
 import ./move { Move }
@@ -87,10 +87,7 @@ pub fn Hall.depart(edit self, edit tx: Tx, name: Str) {
   @guests.remove(name)
 }
 
-// A hint takes too long to work out while the hall waits. So for that command this returns a
-// position, and the caller has to choose a move in it and call `give_hint`.
-pub fn Hall.obey(edit self, edit tx: Tx, name: Str, order: Command, words: WordList) -> Position?
-    fails Mistake {
+pub fn Hall.obey(edit self, edit tx: Tx, name: Str, order: Order, words: WordList) fails Mistake {
   match order {
     :help => @tell(edit tx, name, command.help(@turn_seconds))
     :quit => @quit(edit tx, name)
@@ -102,15 +99,13 @@ pub fn Hall.obey(edit self, edit tx: Tx, name: Str, order: Command, words: WordL
     :dismiss(dismissed) => @dismiss(edit tx, @room_name_of(name), dismissed)
     :start => @start(edit tx, name, fresh_setup(words))
     :look => @tell(edit tx, name, @room_of(name).look(name))
-    :hint => return @hint_position(name)
     :play(move) => @play(edit tx, name, move)
     :preview(move) => @tell(edit tx, name, @room_of(name).preview(name, move))
   }
-
-  none
 }
 
-fn Hall.hint_position(self, name: Str) -> Position fails Mistake {
+// The caller chooses a move in this, and then calls `give_hint`.
+pub fn Hall.hint_position(self, name: Str) -> Position fails Mistake {
   @room_of(name).hint_position(name)
 }
 

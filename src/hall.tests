@@ -14,9 +14,13 @@ fn Hall.skip_output(edit self) {
 // `words` is the list that a `start` deals from.
 fn Hall.type_line(edit self, name: Str, line: Str, words: WordList = sample_list) {
   var tx = Tx.for_test()
-  order = command.parse(line) else panic("the line is blank")
-  if @obey(edit tx, name, order, words) is some(position) {
-    expect @give_hint(edit tx, name, position.choose())
+  typed = command.parse(line) else panic("the line is blank")
+  match typed {
+    :order(order) => @obey(edit tx, name, order, words)
+    :hint => {
+      position = @hint_position(name)
+      expect @give_hint(edit tx, name, position.choose())
+    }
   }
 }
 

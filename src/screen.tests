@@ -95,7 +95,7 @@ expect draw_hint(Move { action: :drop('E'), square: square("c3"), direction: :le
 
 test "a hint can be typed back as the move that it's for" (move: Move) {
   for hint in [draw_hint(move), draw_hint(move).trim_suffix(".")] {
-    expect command.parse(hint) == :preview(move)
-    expect command.parse(hint.trim_prefix("Try ")) == :play(move)
+    expect command.parse(hint) == :order(:preview(move))
+    expect command.parse(hint.trim_prefix("Try ")) == :order(:play(move))
   }
 }

@@ -69,21 +69,29 @@ pub fn handle_connection(edit connection: listener.Connection, words: WordList) 
 
 // A command that fails changes nothing, since its draft of the hall is dropped.
 fn run_line(edit connection: listener.Connection, name: Str, line: [u8], words: WordList) {
-  {
-    order = command.parse(line) else return
-    loop {
-      asked = shared_state.change(Shared, (state, tx) => state.obey(edit tx, name, order, words))
-      position = asked else return
-
-      // Only this guest waits for a hint, and their earlier replies needn't.
-      connection.flush()
-      choice = cores.compute(() => position.choose()) else return  // The server is stopping.
-      if shared_state.change(Shared, (state, tx) => state.give_hint(edit tx, name, choice)) {
-        return
-      }
-    }
-  } catch command.Mistake(mistake) {
+  carry_out(edit connection, name, line, words) catch command.Mistake(mistake) {
     shared_state.change(Shared, (state, tx) => state.tell(edit tx, name, mistake.advice))
+  }
+}
+
+fn carry_out(edit connection: listener.Connection, name: Str, line: [u8], words: WordList) {
+  typed = command.parse(line) else return
+  match typed {
+    :order(order) =>
+      shared_state.change(Shared, (state, tx) => state.obey(edit tx, name, order, words))
+    :hint => work_out_hint(edit connection, name)
+  }
+}
+
+// The move is chosen on another thread, so that only this guest waits for it. Meanwhile their turn
+// may run out and their next one begin. That move is then out of date, so another is chosen.
+fn work_out_hint(edit connection: listener.Connection, name: Str) {
+  var is_given = false
+  while not is_given {
+    position = shared_state.read(Shared, state => state.hint_position(name))
+    connection.flush()  // Their earlier replies needn't wait.
+    choice = cores.compute(() => position.choose()) else return  // The server is stopping.
+    is_given = shared_state.change(Shared, (state, tx) => state.give_hint(edit tx, name, choice))
   }
 }
 
