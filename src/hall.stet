@@ -162,6 +162,7 @@ fn Hall.join(edit self, edit tx: Tx, name: Str, room_name: Name) {
     fail Mistake { advice: "You're in {current} already. Type leave first." }
   }
 
+  // allow(slow-guard): it looks through one name, and four members at most.
   @rooms.get_or_insert(room_name, Room()).join(name)
   @guests.at_to_edit(name).room_name = room_name
   @announce_joining(edit tx, name, room_name)
@@ -191,11 +192,13 @@ fn Hall.dismiss(edit self, edit tx: Tx, room_name: Str, dismissed: Str) {
 }
 
 fn Hall.leave(edit self, edit tx: Tx, name: Str, room_name: Str) {
+  // allow(slow-guard): it looks through four members at most.
   screens = @rooms.at_to_edit(room_name).leave(name, Clock.monotonic())
   @see_off(edit tx, name, room_name, [], screens)
 }
 
 fn Hall.hand_over(edit self, edit tx: Tx, name: Str, room_name: Str, level: Level) {
+  // allow(slow-guard): it looks through four members at most.
   handover = @rooms.at_to_edit(room_name).hand_over(name, level)
   (news, screens): (Text, List<Message>) = match take handover {
     some(Handover { successor, screens }) => ("{name} hands the seat to {successor}.", screens)
@@ -228,6 +231,8 @@ fn Hall.see_off(
 // This seed is the only one that comes from outside the program.
 fn fresh_setup(words: WordList) -> Setup {
   var rng = random.new(Random.bytes(8).load_le64(0))
+
+  // allow(slow-guard): it adds up five counts at most, one for each length of word.
   Setup.random(words, edit rng)
 }
 
