@@ -122,6 +122,12 @@ pub fn Game.mover_has_missed(self) -> Bool { @players[@turn].has_missed }
 // How many turns the player in this seat has had.
 spec fn Game.turns_had(self, seat: Int) -> Int { @round - 1 + Int(seat < @turn) }
 
+// The seat that moves next, and the round, once the turn has come as far as `seat`. Past the last
+// seat, the next round begins.
+fn turn_at(seat: Size, seat_count: Int, round: Int) -> (Size, Int) {
+  if seat < seat_count { (seat, round) } else { (0, round + 1) }
+}
+
 pub type Ending = last_player | last_round | no_targets | empty_bag | full_floor
 
 spec fn Game.has_reason(self, ending: Ending) -> Bool {
@@ -377,8 +383,7 @@ pub fn Game.played(self, name: Str, move: Move) -> Turn fails Refusal {
   }
 
   players[@turn].has_missed = false
-  turn = (@turn + 1) % players.size
-  round = if turn == 0 { @round + 1 } else { @round }
+  (turn, round) = turn_at(@turn + 1, players.size, @round)
   Turn {
     after: Game { floor, bag, deck, players, turn, round },
     report: Report { tilted, claimed },
@@ -404,11 +409,10 @@ pub fn Game.missed(self) -> Game {
     result.turns_had(seat) == @turns_had(seat) + Int(seat == @turn)
   }
 
-  var after = copy self
-  after.players[@turn].has_missed = true
-  after.turn = (@turn + 1) % @players.size
-  if after.turn == 0 { after.round += 1 }
-  after
+  var players = copy @players
+  players[@turn].has_missed = true
+  (turn, round) = turn_at(@turn + 1, players.size, @round)
+  Game { ..self, players, turn, round }
 }
 
 // The match once this player has left, and given up their score and their targets. If it was their
@@ -429,15 +433,12 @@ pub fn Game.without(self, name: Str) -> Game {
   }
 
   seat = @seat_of(name)
-  var after = copy self
-  _ = after.players.remove(seat)
-  if seat < after.turn { after.turn -= 1 }
-  if after.turn == after.players.size {
-    after.turn = 0
-    after.round += 1
-  }
+  var players = copy @players
+  _ = players.remove(seat)
 
-  after
+  // Those who sat after them have moved up a seat.
+  (turn, round) = turn_at(if seat < @turn { @turn - 1 } else { @turn }, players.size, @round)
+  Game { ..self, players, turn, round }
 }
 
 // The match once `successor` has taken this player's seat.
