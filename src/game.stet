@@ -1,5 +1,5 @@
 // One match: its players, their secret targets, and what each of them may see.
-part game_secrecy
+part game_rules, game_secrecy
 
 import ./dealing { is_dealable, is_short_if_possible, is_supplied, supply }
 import ./floor { Floor, side }
@@ -235,126 +235,32 @@ pub spec fn Game.accepts(self, name: Str, move: Move) -> Bool {
 
 pub data Turn { after: Game, report: Report }
 
+// The match once this move is made. game_rules.stet spells out each rule that's named here.
 pub fn Game.played(self, name: Str, move: Move) -> Turn fails Refusal {
+  // Whose turn it is
   claim succeeds == @accepts(name, move)
-  claim if fails refusal {
-    if @ending() is not none {
-      refusal is :match_over
-    } else if @players[@turn].name != name {
-      refusal is :not_your_turn
-    } else {
-      move.placed(@floor, @bag) fails fault and refusal == fault
-    }
-  }
+  claim if fails refusal { is_first_reason(refusal, self, name, move) }
+  claim if succeeds { passes_the_turn(self, result.after) }
+  claim if succeeds { wipes_only_the_movers_miss(self, result.after) }
 
-  claim if succeeds { result.after.turn == (@turn + 1) % @players.size }
-  claim if succeeds {
-    every seat in 0..@players.size {
-      result.after.turns_had(seat) == @turns_had(seat) + Int(seat == @turn)
-    }
-  }
-
-  // A move wipes its own player's miss, and nobody else's.
-  claim if succeeds {
-    every seat, player in @players {
-      result.after.players[seat].has_missed == (player.has_missed and seat != @turn)
-    }
-  }
-
+  // The tiles
   claim if succeeds {
     result.report.tilted == move.placed(@floor, @bag).tilted(move.direction)
   }
 
-  // The bag gives up the tile that's dropped, and no other.
-  claim if succeeds {
-    every letter: Letter {
-      result.after.bag.count(each => each == letter)
-        == @bag.count(each => each == letter) - Int(move.action == :drop(letter))
-    }
-  }
+  claim if succeeds { takes_only_the_dropped_tile(self, move, result.after) }
+  claim if succeeds { keeps_every_tile(self, result) }
 
-  // The rest keep their order, which a player's view has too.
-  claim if succeeds {
-    match move.action {
-      :drop(letter) => @bag.find(letter) is some(at) and result.after.bag == @bag.without(at)
-      :wedge => result.after.bag == @bag
-    }
-  }
+  // The words that score
+  claim if succeeds { scores_just_the_targets_that_read(self, result) }
+  claim if succeeds { clears_just_the_words_that_score(result) }
 
-  // Until words are cleared, no tile has been lost or has come from nowhere.
-  claim if succeeds {
-    every letter: Letter {
-      supply(letter, result.after.bag, result.report.tilted) == supply(letter, @bag, @floor)
-    }
-  }
-
-  // Each player is judged on the same tilted floor, whoever moved.
-  claim if succeeds {
-    result.after.players.size == @players.size
-      and result.report.claimed.size == @players.size
-      and every seat, player in @players {
-        result.report.claimed[seat]
-            == player.targets.filter(word => is_on(result.report.tilted, word))
-          and result.after.players[seat].name == player.name
-          and result.after.players[seat].score
-            == player.score + result.report.claimed[seat].sum(word => points(word))
-      }
-  }
-
-  claim if succeeds {
-    is_cleared(
-      result.report.tilted,
-      result.report.claimed.flat_map(words => words),
-      result.after.floor,
-    )
-  }
-
-  // A target stays in its hand unless it scored or can't be spelled any more, and then it goes.
-  claim if succeeds {
-    every seat, player in @players {
-      every word in player.targets {
-        result.after.players[seat].targets.has(word)
-          == (not is_on(result.report.tilted, word)
-            and is_supplied(word, result.after.bag, result.after.floor))
-      }
-    }
-  }
-
-  // A new target comes from the deck, so nobody has held it, and it isn't on the floor already.
-  claim if succeeds {
-    every seat, player in @players {
-      every word in result.after.players[seat].targets {
-        player.targets.has(word) or (@deck.has(word) and not is_on(result.after.floor, word))
-      }
-    }
-  }
-
-  // Nobody is dealt a long word while the deck keeps a short one that could have been dealt.
-  claim if succeeds {
-    every seat, player in @players {
-      every word in result.after.players[seat].targets {
-        player.targets.has(word)
-          or is_short_if_possible(word, result.after.deck, result.after.bag, result.after.floor)
-      }
-    }
-  }
-
-  claim if succeeds {
-    every seat, player in @players {
-      is_filled(
-        result.after.players[seat].targets,
-        player.targets.size,
-        result.after.deck,
-        result.after.bag,
-        result.after.floor,
-      )
-    }
-  }
-
-  // Nothing goes back in the deck, so a word that has been dealt can't be dealt again.
-  claim if succeeds {
-    every word in result.after.deck { @deck.has(word) }
-  }
+  // The hands and the deck
+  claim if succeeds { keeps_just_the_live_targets(self, result) }
+  claim if succeeds { refills_every_hand(self, result.after) }
+  claim if succeeds { deals_only_fresh_words(self, result.after) }
+  claim if succeeds { deals_short_words_first(self, result.after) }
+  claim if succeeds { puts_nothing_back_in_the_deck(self, result.after) }
 
   proof held_words_have_left_the_deck(self)
   if @ending() is not none { fail Refusal.match_over }
@@ -403,11 +309,7 @@ pub fn Game.missed(self) -> Game {
     result.players[seat] == Player { ..player, has_missed: player.has_missed or seat == @turn }
   }
 
-  // It counts as one of that player's turns, and as nobody else's.
-  claim result.turn == (@turn + 1) % @players.size
-  claim every seat in 0..@players.size {
-    result.turns_had(seat) == @turns_had(seat) + Int(seat == @turn)
-  }
+  claim passes_the_turn(self, result)
 
   var players = copy @players
   players[@turn].has_missed = true

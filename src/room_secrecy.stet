@@ -272,6 +272,7 @@ pub proof fn missing_keeps_secrets(
       and not x.mover_has_missed()
       and outcome(a, viewer, :call_time(now, limit)) returns one
       and outcome(b, viewer, :call_time(now, limit)) returns other {
+    rooms_agree(one.after, other.after, x.missed(), y.missed(), viewer, now)
     outcomes_agree(one, other, x.missed(), y.missed(), viewer)
   }
 }
