@@ -4,7 +4,9 @@ import ./lane { Letter }
 import ./reading { is_on }
 import ./word { Word }
 
-const max_short_size = 5  // A longer word hardly ever scores.
+// A longer word hardly ever scores. The claims below say 5 on purpose, so that a slip in this
+// constant fails their proof.
+const max_short_size = 5
 
 // How many of the tiles that are still in the match have this letter.
 pub spec fn supply(letter: u8, bag: [Letter], floor: Floor) -> Int {

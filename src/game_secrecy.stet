@@ -23,9 +23,9 @@ pub proof fn targets_are_secret(a: Game, b: Game, viewer: Str) {
   claim a.view(viewer) == b.view(viewer)
 }
 
-// The rules let a deal tell the viewer two things: their own targets, and whether nobody has any,
-// which ends the match.
-pub spec fn deals_same(a: Game, b: Game, viewer: Str) -> Bool {
+// The rules let the viewer know two things of the hands: their own targets, and whether nobody has
+// any, which ends the match.
+pub spec fn hands_look_same(a: Game, b: Game, viewer: Str) -> Bool {
   a.players.size == b.players.size
     and a.has_reason(:no_targets) == b.has_reason(:no_targets)
     and every seat, player in a.players {
@@ -34,7 +34,7 @@ pub spec fn deals_same(a: Game, b: Game, viewer: Str) -> Bool {
 }
 
 pub proof fn endings_agree(a: Game, b: Game, viewer: Str) {
-  require looks_same(a, b, viewer), deals_same(a, b, viewer)
+  require looks_same(a, b, viewer), hands_look_same(a, b, viewer)
   claim a.ending() == b.ending()
 }
 
@@ -52,7 +52,7 @@ pub proof fn turns_agree(a: Game, b: Game, viewer: Str, mover: Str, move: Move) 
   claim if a.played(mover, move) returns x
       and b.played(mover, move) returns y
       and x.report.claimed == y.report.claimed
-      and deals_same(x.after, y.after, viewer) {
+      and hands_look_same(x.after, y.after, viewer) {
     x.report == y.report and looks_same(x.after, y.after, viewer)
   }
 }
@@ -60,7 +60,8 @@ pub proof fn turns_agree(a: Game, b: Game, viewer: Str, mover: Str, move: Move) 
 pub proof fn misses_agree(a: Game, b: Game, viewer: Str) {
   require looks_same(a, b, viewer), a.ending() is none, b.ending() is none
   claim a.mover() == b.mover() and a.mover_has_missed() == b.mover_has_missed()
-  claim looks_same(a.missed(), b.missed(), viewer) and deals_same(a.missed(), b.missed(), viewer)
+  claim looks_same(a.missed(), b.missed(), viewer)
+    and hands_look_same(a.missed(), b.missed(), viewer)
 }
 
 pub proof fn departures_agree(a: Game, b: Game, viewer: Str, leaver: Str) {
@@ -73,5 +74,5 @@ pub proof fn handovers_agree(a: Game, b: Game, viewer: Str, leaver: Str, success
   require looks_same(a, b, viewer), a.ending() is none, b.ending() is none
   require a.names().has(leaver), leaver != viewer, successor != viewer
   claim looks_same(a.handed_over(leaver, successor), b.handed_over(leaver, successor), viewer)
-  claim deals_same(a.handed_over(leaver, successor), b.handed_over(leaver, successor), viewer)
+  claim hands_look_same(a.handed_over(leaver, successor), b.handed_over(leaver, successor), viewer)
 }

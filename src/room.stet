@@ -3,7 +3,7 @@ part room_secrecy
 
 import ./command { Mistake, how_to_add_computer, how_to_open_room }
 import ./computer { Level, is_person }
-import ./game { Game, Turn, deals_same, looks_same, max_players, min_players, worth }
+import ./game { Game, Turn, hands_look_same, looks_same, max_players, min_players, worth }
 import ./move { Move, Refusal }
 import ./screen
 import ./setup { Setup }

@@ -144,7 +144,7 @@ pub proof fn computers_move_as_people_do(a: Room, mover: Str, choice: Choice, no
 pub proof fn leaving_keeps_secrets(a: Room, b: Room, viewer: Str, leaver: Str, now: MonotonicTime) {
   require rooms_look_same(a, b, viewer), a.members.has(leaver), leaver != viewer, is_person(viewer)
   require if a.game is some(x) and b.game is some(y) {
-    deals_same(x.without(leaver), y.without(leaver), viewer)
+    hands_look_same(x.without(leaver), y.without(leaver), viewer)
   }
 
   claim if outcome(a, leaver, :leave(now)) returns one
@@ -203,7 +203,8 @@ pub proof fn starting_keeps_secrets(
 ) {
   require rooms_look_same(a, b, viewer), a.members.has(name)
   require x.floor == y.floor, x.bag == y.bag
-  require a.members.size < min_players or deals_same(Game(a.members, x), Game(b.members, y), viewer)
+  require a.members.size < min_players
+    or hands_look_same(Game(a.members, x), Game(b.members, y), viewer)
   claim if outcome(a, name, :start(x, now)) returns one
       and outcome(b, name, :start(y, now)) returns other {
     tells_same(one, other, viewer)
@@ -220,7 +221,7 @@ pub proof fn starting_keeps_secrets(
 // If the move is made in both, the same words score and the viewer is dealt the same.
 spec fn shows_same(a: Game, b: Game, viewer: Str, mover: Str, move: Move) -> Bool {
   if a.played(mover, move) returns x and b.played(mover, move) returns y {
-    x.report.claimed == y.report.claimed and deals_same(x.after, y.after, viewer)
+    x.report.claimed == y.report.claimed and hands_look_same(x.after, y.after, viewer)
   }
 }
 
@@ -278,7 +279,7 @@ pub proof fn missing_keeps_secrets(
 }
 
 proof fn screens_agree(a: Game, b: Game, viewer: Str) {
-  require looks_same(a, b, viewer), deals_same(a, b, viewer)
+  require looks_same(a, b, viewer), hands_look_same(a, b, viewer)
   claim a.names() == b.names() and a.ending() == b.ending()
   claim if screen_for(a, viewer) returns one and screen_for(b, viewer) returns other {
     one == other
@@ -289,7 +290,7 @@ proof fn screens_agree(a: Game, b: Game, viewer: Str) {
 }
 
 proof fn rooms_agree(a: Room, b: Room, x: Game, y: Game, viewer: Str, began: MonotonicTime?) {
-  require looks_same(x, y, viewer), deals_same(x, y, viewer)
+  require looks_same(x, y, viewer), hands_look_same(x, y, viewer)
   require a.keeps(x), a.is_timed_from(began), b.keeps(y), b.is_timed_from(began)
   claim rooms_look_same(a, b, viewer)
 
@@ -297,7 +298,7 @@ proof fn rooms_agree(a: Room, b: Room, x: Game, y: Game, viewer: Str, began: Mon
 }
 
 proof fn outcomes_agree(one: Outcome, other: Outcome, a: Game, b: Game, viewer: Str) {
-  require looks_same(a, b, viewer), deals_same(a, b, viewer)
+  require looks_same(a, b, viewer), hands_look_same(a, b, viewer)
   require one.after.keeps(a), are_screens(one.sent, a)
   require other.after.keeps(b), are_screens(other.sent, b)
   require one.after.game is none
@@ -311,7 +312,7 @@ proof fn outcomes_agree(one: Outcome, other: Outcome, a: Game, b: Game, viewer: 
 proof fn news_agrees(a: Game, b: Game, viewer: Str, mover: Str, move: Move, x: Turn, y: Turn) {
   require looks_same(a, b, viewer),
     looks_same(x.after, y.after, viewer),
-    deals_same(x.after, y.after, viewer)
+    hands_look_same(x.after, y.after, viewer)
   require x.report == y.report,
     x.after.names() == a.names(),
     x.report.claimed.size == a.names().size

@@ -1,4 +1,4 @@
-// Lays out a new match. This is the only place where chance comes in.
+// Lays out a new match. The same list and the same seed always give the same one.
 import random
 import ./floor { Floor, Square, side }
 import ./lane { Letter }
