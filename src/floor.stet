@@ -91,11 +91,6 @@ pub fn Floor.tilted(self, direction: Direction) -> Floor {
   after
 }
 
-// The letters of all the tiles, loose or wedged.
-pub fn Floor.letters(self) -> List<Letter> {
-  @rows.flat_map(cells => cells.filter_map(cell => cell.letter()))
-}
-
 pub spec fn Floor.tile_count(self, letter: u8) -> Int {
   @rows.sum(cells => tiles_in(cells, letter))
 }

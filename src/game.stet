@@ -3,7 +3,7 @@ part game_rules, game_secrecy
 
 import ./dealing { is_dealable, is_short_if_possible, is_supplied, supply }
 import ./floor { Floor, side }
-import ./lane { Letter, has_slid }
+import ./lane { Letter }
 import ./move { Move, Refusal, is_legal }
 import ./reading { is_cleared, is_on }
 import ./setup { Setup, hand_sizes }

@@ -2,7 +2,7 @@ import random
 import ./screen
 import ./word { WordList }
 import ./sample { sample_file, sample_list }
-import ./sketch { letters, parse_words, sketch, square }
+import ./sketch { letters, letters_on, parse_words, sketch, square }
 import ./test_player
 
 test "players are dealt in turn, and only words that the tiles can spell" {
@@ -251,7 +251,9 @@ test "a replacement has 6 letters only if no shorter word can be dealt" {
   expect game.view("ann").targets == [dealt]
 }
 
-fn Game.tiles(self) -> List<u8> { (@bag + @floor.letters()).map(letter => u8(letter)).sorted() }
+fn Game.tiles(self) -> List<u8> {
+  (@bag + letters_on(@floor)).map(letter => u8(letter)).sorted()
+}
 
 // Every row and column as text, so that a plain search finds the words.
 fn lines_of(shown: Floor) -> List<Text> {
@@ -284,7 +286,7 @@ test "whole matches keep their tiles, and score just the targets that read" {
         claims += report.claimed[seat].size
       }
 
-      on_floor = report.tilted.letters().map(letter => u8(letter))
+      on_floor = letters_on(report.tilted).map(letter => u8(letter))
       expect (on_floor + game.bag.map(letter => u8(letter))).sorted() == before.tiles()
       if report.claimed.all(words => words.is_empty()) { expect game.tiles() == before.tiles() }
 

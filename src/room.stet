@@ -386,6 +386,8 @@ pub fn Room.hint_position(self, name: Str) -> Position fails Mistake {
   Position(:hard, current.view(name))
 }
 
+// Nobody can read the first of these, since a room never keeps a match that's over. They're told
+// that no match is on.
 table advice_for(refusal: Refusal) -> Str {
   :match_over    => "The match is over."
   :not_your_turn => "It isn't your turn."

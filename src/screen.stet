@@ -19,7 +19,7 @@ fn draw_cell(cell: Cell, is_claimed: Bool) -> Text {
 }
 
 // Stars the tiles of the `claimed` words, and writes each of `notes` beside a row.
-pub fn draw_floor(shown: Floor, claimed: [Word], notes: [Text] = []) -> Text {
+fn draw_floor(shown: Floor, claimed: [Word], notes: [Text] = []) -> Text {
   wall = "  +{"---".repeat(side)}+"
   var lines: List<Text> = ["    a  b  c  d  e  f  g", wall]
   for row, cells in shown.rows {
@@ -42,7 +42,7 @@ fn draw_bag(bag: [Letter]) -> Text {
   "Bag: {counts.chunks(bag_letters_per_line).map(line => line.join(" ")).join("\n     ")}"
 }
 
-pub fn draw_turn(view: View, name: Str) -> Text {
+fn draw_turn(view: View, name: Str) -> Text {
   mover = view.standings[view.turn].name
   if mover == name {
     "Your turn: drop LETTER SQUARE TILT, or wedge SQUARE TILT."

@@ -1,11 +1,12 @@
 import ./reading
 import ./sample { sample_list }
+import ./sketch { letters_on }
 
 test "a new floor has pillars and tiles, but no word" (seed: u32) {
   var rng = random.new(seed)
   Setup { floor, bag, deck } = Setup.random(sample_list, edit rng)
   expect floor.rows.sum(cells => cells.count(cell => cell is :pillar)) == 5
-  expect floor.letters().size == 10
+  expect letters_on(floor).size == 10
   for row, cells in floor.rows {
     for column, cell in cells {
       if cell is :pillar { expect 0 < row < 6 and 0 < column < 6 }
@@ -27,7 +28,7 @@ test "the tiles of a short list can spell all of it, whatever its words' size" {
   list = List.filled_by(min_list_size, i => "{Char(u8('A' + i))}".repeat(size))
   var rng = random.new(1)
   setup = Setup.random(WordList.parse(list.join("\n")), edit rng)
-  tiles = setup.bag + setup.floor.letters()
+  tiles = setup.bag + letters_on(setup.floor)
   for word in list { expect tiles.count(letter => letter == word[0]) >= size }
 }
 
@@ -35,5 +36,5 @@ test "the tiles of a short list can spell all of it, whatever its words' size" {
 test "the first targets aren't the words that the tiles were made from" (seed: u32) {
   var rng = random.new(seed)
   setup = Setup.random(sample_list, edit rng)
-  expect make_tiles(setup.deck).sorted() != (setup.bag + setup.floor.letters()).sorted()
+  expect make_tiles(setup.deck).sorted() != (setup.bag + letters_on(setup.floor)).sorted()
 }

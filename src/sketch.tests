@@ -28,6 +28,11 @@ pub fn square(name: Str) -> Square { Square { row: name[1] - '1', column: name[0
 
 pub fn letters(text: Str) -> List<Letter> { text.bytes.map(byte => Letter(byte)) }
 
+// The letters of all the tiles, loose or wedged.
+pub fn letters_on(laid: Floor) -> List<Letter> {
+  laid.rows.flat_map(row => row.filter_map(cell => cell.letter()))
+}
+
 // Reads a hand or a deck, such as "CAT DOG". A slip in one stops the test.
 pub fn parse_words(text: Str) -> List<Word> {
   text.words().map(word => Word.of(word) else panic("not a word"))
