@@ -1,6 +1,6 @@
 // Floors, tiles and words as text, for tests. On a floor, `.` is empty, `#` a pillar, `A` a loose
 // tile and `a` a wedged one.
-import ./floor { Floor, Square, side }
+import ./floor { Floor, Square }
 import ./lane { Cell, Letter }
 import ./word { Word }
 
