@@ -1,4 +1,6 @@
 // The state that all connections share: who is here, and what they have yet to be sent.
+part hall_clock, hall_computers
+
 import random
 import shared_state { KeyQueue, SharedState, Table, Tx, Visitor }
 import tasks
@@ -15,9 +17,6 @@ import ./word { WordList }
 
 const max_outbox_size = 64 << 10  // A guest who falls further behind than this is disconnected.
 const max_rooms_listed = 20
-
-// A turn begins a moment before its screen is sent, which mustn't come out of the player's time.
-const sending_allowance = 50ms
 
 pub type TurnSeconds = Int where 1 <= it <= 3600
 pub const default_turn_seconds: TurnSeconds = 120
@@ -102,19 +101,6 @@ pub fn Hall.obey(edit self, edit tx: Tx, name: Str, order: Order, words: WordLis
     :play(move) => @play(edit tx, name, move)
     :preview(move) => @tell(edit tx, name, @room_of(name).preview(name, move))
   }
-}
-
-// The caller chooses a move in this, and then calls `give_hint`.
-pub fn Hall.hint_position(self, name: Str) -> Position fails Mistake {
-  @room_of(name).hint_position(name)
-}
-
-// The guest's turn may have run out since they asked. Returns false, and tells them nothing, if
-// their next turn has begun too.
-pub fn Hall.give_hint(edit self, edit tx: Tx, name: Str, choice: Choice) -> Bool fails Mistake {
-  if @hint_position(name) != choice.position { return false }
-  @tell(edit tx, name, screen.draw_hint(choice.move))
-  true
 }
 
 fn Hall.room_name_of(self, name: Str) -> Text {
@@ -251,46 +237,4 @@ fn Hall.play(edit self, edit tx: Tx, name: Str, move: Move) {
   room_name = @room_name_of(name)
   messages = @rooms.at_to_edit(room_name).play(name, move, Clock.monotonic())
   @show_turn(edit tx, room_name, messages)
-}
-
-pub data ComputerTurn { room_name: Text, position: Position }
-
-// Takes the turn that has waited longest for a computer to think about it.
-pub fn Hall.take_computer_turn(edit self) -> ComputerTurn? {
-  room_name = try @computer_turns.pop_front()
-  position = @rooms.at(room_name).computer_position() else panic("it's a computer's turn there")
-  ComputerTurn { room_name, position }
-}
-
-// Does nothing if the room has closed or changed since its turn was taken. If a computer still has
-// to move there, that change queued the room again.
-pub fn Hall.play_choice(edit self, edit tx: Tx, room_name: Str, choice: Choice) {
-  edit room = @rooms.get_to_edit(room_name) else return
-  messages = room.play_choice(choice, Clock.monotonic())
-  if not messages.is_empty() { @show_turn(edit tx, room_name, messages) }
-}
-
-fn Hall.time_allowed(self) -> Duration { Duration.from_seconds(@turn_seconds) + sending_allowance }
-
-// The soonest that any turn can run out, counting those that haven't begun yet.
-pub fn Hall.next_deadline(self, now: MonotonicTime) -> MonotonicTime {
-  var earliest = now
-  @rooms.each((_, room) => if room.turn_began is some(began) { earliest = min(earliest, began) })
-  earliest + @time_allowed()
-}
-
-pub fn Hall.overdue_rooms(self, now: MonotonicTime) -> List<Text> {
-  @rooms.keys_where((_, room) => room.is_overdue(now, @time_allowed()))
-}
-
-// Does nothing if the room has closed, or has gone on to another turn, since it was found overdue.
-pub fn Hall.call_time(edit self, edit tx: Tx, room_name: Str) {
-  limit = @time_allowed()
-  edit room = @rooms.get_to_edit(room_name) else return
-  lapse = room.call_time(Clock.monotonic(), limit) else return
-  @tell_room(edit tx, room_name, "{lapse.name} ran out of time.")
-  match lapse.penalty {
-    :missed_turn(screens) => @show_turn(edit tx, room_name, screens)
-    :put_out => @leave(edit tx, lapse.name, room_name)
-  }
 }
