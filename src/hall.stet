@@ -1,5 +1,5 @@
 // The state that all connections share: who is here, and what they have yet to be sent.
-part hall_clock, hall_computers
+part hall_clock, hall_computers, hall_match, hall_rooms
 
 import random
 import shared_state { KeyQueue, SharedState, Table, Tx, Visitor }
@@ -16,7 +16,6 @@ import ./strategy { Choice, Position }
 import ./word { WordList }
 
 const max_outbox_size = 64 << 10  // A guest who falls further behind than this is disconnected.
-const max_rooms_listed = 20
 
 pub type TurnSeconds = Int where 1 <= it <= 3600
 pub const default_turn_seconds: TurnSeconds = 120
@@ -118,123 +117,4 @@ fn Hall.deliver(edit self, edit tx: Tx, messages: [Message]) {
   for message in messages {
     if is_person(message.to) { @tell(edit tx, message.to, message.text) }
   }
-}
-
-// Every change to a match ends here, so a computer is prompted however the turn came to it.
-fn Hall.show_turn(edit self, edit tx: Tx, room_name: Str, screens: [Message]) {
-  @deliver(edit tx, screens)
-  if @rooms.get(room_name) is some(room) and room.is_computers_turn() {
-    @computer_turns.push_back(room_name)
-    tx.wake_all(computer_to_move)
-  } else {
-    @computer_turns.remove(room_name)
-  }
-}
-
-fn Hall.room_list(self) -> Text {
-  open = @rooms.keys_where((_, room) => room.has_free_seat()).sorted()
-  if open.is_empty() {
-    return "No room is waiting for players. {command.how_to_open_room} to open one."
-  }
-
-  var lines =
-    open.first_items(max_rooms_listed).map(name => "{name}: {@rooms.at(name).members.join(", ")}")
-  if open.size > max_rooms_listed { lines.push("and {open.size - max_rooms_listed} more") }
-  lines.join("\n")
-}
-
-fn Hall.join(edit self, edit tx: Tx, name: Str, room_name: Name) {
-  if @guests.at(name).room_name is some(current) {
-    fail Mistake { advice: "You're in {current} already. Type leave first." }
-  }
-
-  // allow(slow-guard): it looks through one name, and four members at most.
-  @rooms.get_or_insert(room_name, Room()).join(name)
-  @guests.at_to_edit(name).room_name = room_name
-  @announce_joining(edit tx, name, room_name)
-}
-
-fn Hall.seat_computer(edit self, edit tx: Tx, room_name: Str, level: Level) {
-  seated = @rooms.at_to_edit(room_name).seat_computer(level)
-  @announce_joining(edit tx, seated, room_name)
-}
-
-fn Hall.announce_joining(edit self, edit tx: Tx, name: Str, room_name: Str) {
-  members = @rooms.at(room_name).members
-  advice = if members.size < min_players {
-    "Waiting for players.\n{command.how_to_add_computer}"
-  } else {
-    "Type start to play."
-  }
-
-  @tell_room(edit tx, room_name, "{name} joins {room_name}. Here: {members.join(", ")}. {advice}")
-}
-
-fn leaving_line(name: Str, room_name: Str) -> Text { "{name} leaves {room_name}." }
-
-fn Hall.dismiss(edit self, edit tx: Tx, room_name: Str, dismissed: Str) {
-  @rooms.at_to_edit(room_name).dismiss(dismissed)
-  @tell_room(edit tx, room_name, leaving_line(dismissed, room_name))
-}
-
-fn Hall.leave(edit self, edit tx: Tx, name: Str, room_name: Str) {
-  // allow(slow-guard): it looks through four members at most.
-  screens = @rooms.at_to_edit(room_name).leave(name, Clock.monotonic())
-  @see_off(edit tx, name, room_name, [], screens)
-}
-
-fn Hall.hand_over(edit self, edit tx: Tx, name: Str, room_name: Str, level: Level) {
-  // allow(slow-guard): it looks through four members at most.
-  handover = @rooms.at_to_edit(room_name).hand_over(name, level)
-  (news, screens): (Text, List<Message>) = match take handover {
-    some(Handover { successor, screens }) => ("{name} hands the seat to {successor}.", screens)
-    none => ("No other person is here, so the match ends.", [])
-  }
-
-  @see_off(edit tx, name, room_name, [news], screens)
-}
-
-// The room has just let this guest go. They and those who stay read any `news`, and then that
-// they leave. `screens` are only for those who stay.
-fn Hall.see_off(
-  edit self,
-  edit tx: Tx,
-  name: Str,
-  room_name: Str,
-  news: [Text],
-  screens: [Message],
-) {
-  for line in news + [leaving_line(name, room_name)] {
-    @tell(edit tx, name, line)
-    @tell_room(edit tx, room_name, line)
-  }
-
-  @guests.at_to_edit(name).room_name = none
-  if @rooms.at(room_name).members.is_empty() { @rooms.remove(room_name) }
-  @show_turn(edit tx, room_name, screens)
-}
-
-// This seed is the only one that comes from outside the program.
-fn fresh_setup(words: WordList) -> Setup {
-  var rng = random.new(Random.bytes(8).load_le64(0))
-
-  // allow(slow-guard): it adds up five counts at most, one for each length of word.
-  Setup.random(words, edit rng)
-}
-
-fn Hall.start(edit self, edit tx: Tx, name: Str, take setup: Setup) {
-  room_name = @room_name_of(name)
-  messages = @rooms.at_to_edit(room_name).start(setup, Clock.monotonic())
-  @tell_room(
-    edit tx,
-    room_name,
-    "{name} starts the match.\nEach turn has a limit of {@turn_seconds} s.",
-  )
-  @show_turn(edit tx, room_name, messages)
-}
-
-fn Hall.play(edit self, edit tx: Tx, name: Str, move: Move) {
-  room_name = @room_name_of(name)
-  messages = @rooms.at_to_edit(room_name).play(name, move, Clock.monotonic())
-  @show_turn(edit tx, room_name, messages)
 }
