@@ -1,7 +1,19 @@
+// The helpers that the tests of the hall's parts share, and then tests of what each guest is sent.
 import ./onlooker { read_view, words_in }
 import ./sample { sample_list }
 import ./sketch { letters, parse_words, sketch }
 import ./test_player
+
+// Words of just As and Bs score often, and those with a rare letter are lost when it runs out.
+fn busy_words() -> List<Text> {
+  threes = "AAA AAB ABA ABB BAA BAB BBA BBB".words().list()
+  rare = "CDEFGHIJ".char_list().flat_map(c => ["{c}AB", "A{c}B", "AB{c}", "{c}ABA", "BA{c}AB"])
+  threes.flat_map(word => [Text(word), "{word}A", "{word}B"]) + rare
+}
+
+const busy_list = WordList.parse(busy_words().join("\n"))
+
+const crowd: List<Name> = ["ann", "bob", "cy", "di", "ed", "flo"]
 
 fn Hall.hear(edit self, name: Str) -> Text { @take_outbox(name).text }
 
@@ -36,52 +48,11 @@ fn Hall.attempt(edit self, name: Str, line: Str, words: WordList = sample_list) 
   self = draft
 }
 
-// The line that makes a move.
-fn line_for(move: Move) -> Text { screen.draw_hint(move).trim_prefix("Try ").trim_suffix(".") }
-
-fn Hall.enter(edit self, name: Name, room: Str) {
-  var tx = Tx.for_test()
-  expect @arrive(edit tx, name)
-  @type_line(name, "join {room}")
-  _ = @hear(name)
-}
-
-test "a guest who doesn't read is cut off, and doesn't hold up the others" {
-  var hall = Hall {}
-  for name in ["ann", "bob"] { hall.enter(name, "temple") }
-  for _ in 0..2000 {
-    hall.type_line("bob", "leave")
-    hall.type_line("bob", "join")
-    expect hall.hear("bob").starts_with("bob leaves temple.\nbob joins temple.")
-  }
-
-  outbox = hall.take_outbox("ann")
-  expect outbox.is_last and outbox.text.ends_with("You fell too far behind. Goodbye.\n")
-  expect outbox.text.size < max_outbox_size + 100
-}
-
-// `drop t g1 left` scores the second player's CAT, and uses up the only C and the only T.
-fn cat_setup() -> Setup {
-  dealing_of(".C.A .#", "ADGOST", ["DOG COD DOGS GOADS", "CAT SOD GODS GOATS"], "GOD GAS")
-}
-
-test "each player hears of their own targets, and of others' only when they score" {
-  var hall = hall_at_start("ann bob", cat_setup())
-  hall.type_line("ann", "drop t g1 left")
-  ann = hall.hear("ann")
-  bob = hall.hear("bob")
-  for heard in [ann, bob] {
-    expect heard.contains("ann drops T on g1 and tilts the floor left.")
-    expect heard.contains("1 |*C**A**T* .  .  .  . |")
-    expect heard.contains("bob claims CAT for 3 points!")
-  }
-
-  expect ann.contains("The tiles can't spell COD any more")
-  expect ann.ends_with("DOG (3)  GOD (3)  DOGS (6)  GOADS (10)\nWaiting for bob.\n")
-  expect bob.contains("The tiles can't spell GOATS any more")
-  expect bob.contains("Your targets: GAS (3)  SOD (3)  GODS (6)\nYour turn")
-  for secret in ["SOD", "GODS", "GOATS", "GAS"] { expect not ann.contains(secret) }
-  for secret in ["DOG", "COD", "GOADS", "GOD "] { expect not bob.contains(secret) }
+// What `look` shows the guest, if they're in a match.
+fn Hall.look(edit self, name: Str) -> Text? {
+  @attempt(name, "look")
+  seen = @hear(name)
+  if seen.contains("Your targets") { seen } else { none }
 }
 
 // Lets the turn in the temple run out.
@@ -92,25 +63,64 @@ fn Hall.run_out(edit self) {
   @call_time(edit tx, "temple")
 }
 
-// Words of just As and Bs score often, and those with a rare letter are lost when it runs out.
-fn busy_words() -> List<Text> {
-  threes = "AAA AAB ABA ABB BAA BAB BBA BBB".words().list()
-  rare = "CDEFGHIJ".char_list().flat_map(c => ["{c}AB", "A{c}B", "AB{c}", "{c}ABA", "BA{c}AB"])
-  threes.flat_map(word => [Text(word), "{word}A", "{word}B"]) + rare
+// Makes the move that has waited longest, as the thinker does. Returns false if there's none.
+fn Hall.let_computer_move(edit self) -> Bool {
+  var tx = Tx.for_test()
+  turn = @take_computer_turn() else return false
+  @play_choice(edit tx, turn.room_name, turn.position.choose())
+  true
 }
 
-const busy_list = WordList.parse(busy_words().join("\n"))
-
-const crowd: List<Name> = ["ann", "bob", "cy", "di", "ed", "flo"]
-
-// What `look` shows the guest, if they're in a match.
-fn Hall.look(edit self, name: Str) -> Text? {
-  @attempt(name, "look")
-  seen = @hear(name)
-  if seen.contains("Your targets") { seen } else { none }
+fn Hall.enter(edit self, name: Name, room: Str) {
+  var tx = Tx.for_test()
+  expect @arrive(edit tx, name)
+  @type_line(name, "join {room}")
+  _ = @hear(name)
 }
 
-fn targets_on(seen: Text?) -> List<word.Word> { read_view(seen else return []).targets }
+// Seats guests and computers in the temple, in this order, and starts a match. Nobody has read
+// their first screen yet.
+fn hall_at_start(names: Str, take setup: Setup) -> Hall {
+  var hall = Hall {}, tx = Tx.for_test()
+  seats = names.words().list()
+  for name in seats {
+    if computer.level_of(name) is some(level) {
+      hall.type_line(seats[0], "bot {level.name}")
+    } else {
+      hall.enter(Name.of(name) else panic("not a name"), "temple")
+    }
+  }
+
+  hall.start(edit tx, seats[0], setup)
+  hall
+}
+
+// The same, with nothing left to read.
+fn hall_of(names: Str, take setup: Setup) -> Hall {
+  var hall = hall_at_start(names, setup)
+  hall.skip_output()
+  hall
+}
+
+// Deals these hands, each of 3, 3, 4 and 5 letters, and leaves the deck with `spare`.
+fn dealing_of(rows: Str, bag: Str, hands: [Str], spare: Str = "") -> Setup {
+  held = hands.map(hand => parse_words(hand))
+  deck = List.filled_by(4 * held.size, i => held[i % held.size][i / held.size])
+  Setup { floor: sketch(rows), bag: letters(bag), deck: deck + parse_words(spare) }
+}
+
+// `drop t g1 left` scores the second player's CAT, and uses up the only C and the only T.
+fn cat_setup() -> Setup {
+  dealing_of(".C.A .#", "ADGOST", ["DOG COD DOGS GOADS", "CAT SOD GODS GOATS"], "GOD GAS")
+}
+
+fn seeded_setup(seed: Int) -> Setup {
+  var rng = random.new(seed)
+  Setup.random(sample_list, edit rng)
+}
+
+// The line that makes a move.
+fn line_for(move: Move) -> Text { screen.draw_hint(move).trim_prefix("Try ").trim_suffix(".") }
 
 // What a guest might type next, given what `look` shows them.
 fn some_line(seen: Text?, edit rng: random.Rng) -> Text {
@@ -124,6 +134,10 @@ fn some_line(seen: Text?, edit rng: random.Rng) -> Text {
     else => line_for(move)
   }
 }
+
+fn mover_is_reader(heard: Str) -> Bool { heard.ends_with("or wedge SQUARE TILT.\n") }
+
+fn targets_on(seen: Text?) -> List<word.Word> { read_view(seen else return []).targets }
 
 fn is_in_crowd(name: Str) -> Bool { crowd.any(guest => guest == name) }
 
@@ -200,6 +214,39 @@ fn watch_crowd(seed: Int, steps: Int) -> (Int, Int) {
   (scored, lost)
 }
 
+test "a guest who doesn't read is cut off, and doesn't hold up the others" {
+  var hall = Hall {}
+  for name in ["ann", "bob"] { hall.enter(name, "temple") }
+  for _ in 0..2000 {
+    hall.type_line("bob", "leave")
+    hall.type_line("bob", "join")
+    expect hall.hear("bob").starts_with("bob leaves temple.\nbob joins temple.")
+  }
+
+  outbox = hall.take_outbox("ann")
+  expect outbox.is_last and outbox.text.ends_with("You fell too far behind. Goodbye.\n")
+  expect outbox.text.size < max_outbox_size + 100
+}
+
+test "each player hears of their own targets, and of others' only when they score" {
+  var hall = hall_at_start("ann bob", cat_setup())
+  hall.type_line("ann", "drop t g1 left")
+  ann = hall.hear("ann")
+  bob = hall.hear("bob")
+  for heard in [ann, bob] {
+    expect heard.contains("ann drops T on g1 and tilts the floor left.")
+    expect heard.contains("1 |*C**A**T* .  .  .  . |")
+    expect heard.contains("bob claims CAT for 3 points!")
+  }
+
+  expect ann.contains("The tiles can't spell COD any more")
+  expect ann.ends_with("DOG (3)  GOD (3)  DOGS (6)  GOADS (10)\nWaiting for bob.\n")
+  expect bob.contains("The tiles can't spell GOATS any more")
+  expect bob.contains("Your targets: GAS (3)  SOD (3)  GODS (6)\nYour turn")
+  for secret in ["SOD", "GODS", "GOATS", "GAS"] { expect not ann.contains(secret) }
+  for secret in ["DOG", "COD", "GOADS", "GOD "] { expect not bob.contains(secret) }
+}
+
 test "whatever a crowd does, each hears only of their own room and their own targets" (seed: u32) {
   _ = watch_crowd(seed, 100)
 }
@@ -256,49 +303,3 @@ test "the others are sent the same text whether or not cy has a target" (seed: u
     if heard[0].any(text => text.contains("another match")) { break }
   }
 }
-
-// Seats guests and computers in the temple, in this order, and starts a match. Nobody has read
-// their first screen yet.
-fn hall_at_start(names: Str, take setup: Setup) -> Hall {
-  var hall = Hall {}, tx = Tx.for_test()
-  seats = names.words().list()
-  for name in seats {
-    if computer.level_of(name) is some(level) {
-      hall.type_line(seats[0], "bot {level.name}")
-    } else {
-      hall.enter(Name.of(name) else panic("not a name"), "temple")
-    }
-  }
-
-  hall.start(edit tx, seats[0], setup)
-  hall
-}
-
-// The same, with nothing left to read.
-fn hall_of(names: Str, take setup: Setup) -> Hall {
-  var hall = hall_at_start(names, setup)
-  hall.skip_output()
-  hall
-}
-
-// Deals these hands, each of 3, 3, 4 and 5 letters, and leaves the deck with `spare`.
-fn dealing_of(rows: Str, bag: Str, hands: [Str], spare: Str = "") -> Setup {
-  held = hands.map(hand => parse_words(hand))
-  deck = List.filled_by(4 * held.size, i => held[i % held.size][i / held.size])
-  Setup { floor: sketch(rows), bag: letters(bag), deck: deck + parse_words(spare) }
-}
-
-fn seeded_setup(seed: Int) -> Setup {
-  var rng = random.new(seed)
-  Setup.random(sample_list, edit rng)
-}
-
-// Makes the move that has waited longest, as the thinker does. Returns false if there's none.
-fn Hall.let_computer_move(edit self) -> Bool {
-  var tx = Tx.for_test()
-  turn = @take_computer_turn() else return false
-  @play_choice(edit tx, turn.room_name, turn.position.choose())
-  true
-}
-
-fn mover_is_reader(heard: Str) -> Bool { heard.ends_with("or wedge SQUARE TILT.\n") }
