@@ -1,6 +1,6 @@
 import ./reading
 import ./sample { sample_list }
-import ./sketch { letters_on }
+import ./sketch { letters_on, square }
 
 test "a new floor has pillars and tiles, but no word" (seed: u32) {
   var rng = random.new(seed)
@@ -18,6 +18,7 @@ test "a new floor has pillars and tiles, but no word" (seed: u32) {
     }
   }
 
+  expect floor.at(square("b1")) is :empty  // The README's first move goes here.
   expect bag.size == 65
   expect Set.of(deck).size == 180
   expect not deck.any(word => reading.reads(floor, word))

@@ -8,6 +8,22 @@ import ./client {
   start_match, timed, welcome,
 }
 
+test "the README's first match goes as it's shown" with scenarios {
+  with_server(words: sample_file, () => {
+    arrive("ann")
+    heard = send("ann", "join\nbot\nstart\n")
+    expect heard.starts_with(
+      "ann joins temple. Here: ann. Waiting for players.\n{bot_advice}"
+        + "easy-1 joins temple. Here: ann, easy-1. Type start to play.\n"
+        + "ann starts the match.\nEach turn has a limit of 120 s.\n"
+    )
+
+    moved = send("ann", "drop E b1 down\n")
+    expect moved.starts_with("\nann drops E on b1 and tilts the floor down.\n")
+    expect movers_in(moved) == ["ann", "easy-1"] and moved.ends_with(move_prompt)
+  })
+}
+
 test "computers are seated, named, listed and dismissed" with scenarios {
   with_server(() => {
     for name in ["ann", "bob"] { arrive(name) }
