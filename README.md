@@ -115,7 +115,7 @@ A computer's move or a hint takes a few milliseconds, on a thread other than the
 `stet prove` proves these things about one match and its room. The *deck* is the words that are yet to be dealt.
 
 - **Tiles.** A tilt slides every loose tile as far as it can go, and never past another tile, a pillar or a wedge. A move takes from the bag only the tile that it drops, and no tile is lost or made. Each player then scores exactly those of their targets that read, all judged on the same floor, and just those words' tiles are removed.
-- **Targets.** Nobody holds a target that the tiles in the bag and on the floor can't spell. A target leaves its hand exactly when it scores or can't be spelled any more. A hand never grows, and starts short or shrinks only if the deck has nothing that could be dealt. No word is dealt twice in a match, or while it reads on the floor, and no word of 6 or 7 letters is dealt while a shorter one could be.
+- **Targets.** Nobody holds a target that the tiles in the bag and on the floor can't spell. A target leaves its hand exactly when it scores or can't be spelled any more. A hand never grows, and starts short or shrinks only if the deck has nothing that could be dealt. No word is dealt twice in a match, or while it reads on the floor, and no word of 6 or 7 letters is dealt while the deck keeps one of 3 to 5 that could be.
 - **Secrets.** What a room writes for you gives away nothing of the deck or of other players' targets, except which words score, which words you're dealt, and whether nobody has a target left. That leaves out what you might guess from the opening floor and bag, from the moves that people and computers choose, or from timing.
 - **Turns.** A move is accepted exactly when the match is on, it's that player's turn and the move is legal. The turn then passes, and a refused move changes nothing. The player whose turn it is always has a move. A match ends exactly when no person is left, or for one of the reasons under "Playing", and its winners are those with the highest score.
 - **The clock.** A room has a clock exactly while it's a person's turn, and starts it afresh for each such turn. Given the time and the limit, it ends a turn for time only when the turn has lasted that long. A miss passes the turn, and leaves the floor, the bag, the deck, the scores and the hands as they were. It stands against that player alone, until they move or the match ends.
@@ -124,7 +124,7 @@ A computer's move or a hint takes a few milliseconds, on a thread other than the
 - **Computers.** A computer's move, and a hint, are the same whatever the other players hold and whatever is in the deck. A room makes a computer's move exactly when it's that computer's turn and nothing that it can see has changed since it chose. The move is legal, and no other would have scored it more. A room agrees to a hint exactly when it's that player's turn and all the others are computers.
 - **Panics.** A room's own code can't panic when a member starts a match, moves, leaves, hands over, looks, tries a move, asks for a hint or runs out of time. Nor can a computer's choice of move.
 
-Some things that the proofs assume are checked on every call instead. A guest who uses a room has to be one of its members, and one who joins has to be a person who isn't. A room where a computer is seated can't be empty, and the word list has to be long enough.
+Some things that the proofs assume are checked on every call instead. A guest who leaves a room, hands over, looks, tries a move or asks for a hint has to be one of its members, and one who joins has to be a person who isn't. A room where a computer is seated can't be empty, and the word list has to be long enough.
 
 ## What's only tested
 `stet test --scripts` runs the tests, which are all that covers these things.
